@@ -1,0 +1,22 @@
+# Notes
+
+## Open questions about the spec
+- **Does a mixed build end a failure?** Taken as no. The test did fail there, so a mixed build can
+  begin a failure or carry one on. Only a build on which the test just passed ends it.
+- **How many flips is a mixed build?** The order of its runs isn't known, so the count is the fewest
+  flips that could explain the results. Passed, mixed, failed is 1. Passed, mixed, passed is 2.
+- **Is a skipped build tested?** Taken as no. It widens the range of a failure's start, and is never
+  a flip. If a test was skipped and also ran on one build, the run decides the outcome.
+- **Is "most often" a count or a rate?** Taken as a count, over the builds that are asked about.
+
+## Rules that must always hold
+1. Every test's outcome on every build is what was reported for it, whatever order the results
+   arrived in, however often, and however the files were merged.
+2. A build is mixed exactly when the test both passed and failed on it. No rerun hides a failure.
+3. A failure's start is never pinned on one build when the builds before it went untested. The range
+   has every build that could be to blame, and no other.
+4. A build that wasn't run never counts as a flip, and never hides one.
+5. Results that were accepted survive a crash, a power cut and other commands that run meanwhile.
+   One command's results are stored all together or not at all.
+6. A damaged file is reported, and never read as other results.
+7. The store grows with the changes of outcome, and not with the number of builds.

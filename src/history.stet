@@ -11,6 +11,8 @@ pub data Streak { last: Build, outcome: Outcome }
 pub type History { pub readonly streaks: List<Streak> = [] }
   claim is_stitched(@streaks) and has_no_idle_end(@streaks)
 
+pub data Entry { test: Text, history: History }
+
 // What a list of streaks says about one build.
 pub spec fn outcome_in(streaks: [Streak], build: Int) -> Outcome {
   if streaks.find_where(streak => build <= streak.last) is some(at) {

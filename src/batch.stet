@@ -1,0 +1,58 @@
+// Reads lines of results, and gathers them by test until they're sealed.
+must only panic explicitly
+
+import ./history { Build, Entry }
+import ./outcome { Outcome }
+import ./recorder { Recorder, Run }
+
+pub table BadLine | message: Str {
+  cut_short       | "the line has no newline, so the input may have been cut short"
+  not_utf8        | "the line isn't UTF-8"
+  bad_build       | "the build has to be a whole number from 0 to 9223372036854775807"
+  bad_outcome     | "the outcome has to be passed, failed or skipped"
+  no_test         | "the test's name is missing"
+}
+
+pub type Batch { recorders: Map<Text, Recorder> = Map(), pub readonly result_count: Int = 0 }
+
+const blank = ascii_set(" \t")
+
+pub fn Batch.new() -> Batch { Batch {} }
+
+// Takes "BUILD OUTCOME TEST" or a blank line, with its newline. A job that's killed as it writes
+// leaves half a name, which could pass for another test's.
+pub fn Batch.add_line(edit self, line: [u8]) {
+  if not line.ends_with("\n") { fail BadLine.cut_short }
+  text = line.trim().utf8() else fail BadLine.not_utf8
+  if text.is_empty() { return }
+
+  (number, after_number) = first_word(text)
+  (word, test) = first_word(after_number)
+  build = parse_build(number) else fail BadLine.bad_build
+  outcome = parse_outcome(word) else fail BadLine.bad_outcome
+  if test.is_empty() { fail BadLine.no_test }
+
+  @recorders.get_or_insert_by(test, () => Recorder.new()).record(Run { build, outcome })
+  @result_count += 1
+}
+
+// Each test's history, in the order of their names.
+pub fn Batch.entries(self) -> List<Entry> {
+  var entries = @recorders.map((test, recorder) => Entry { test, history: recorder.finish() })
+  entries.sort_by(entry => entry.test[..])
+  entries
+}
+
+fn first_word(text: Str) -> (Str, Str) {
+  end = text.find_in(blank) else text.size
+  (text[..end], text[end..].trim_start())
+}
+
+fn parse_build(digits: Str) -> Build? { Build.of(try digits.parse_digits(10)) }
+
+table parse_outcome(word: Str) -> Outcome? {
+  "passed"  => :passed
+  "failed"  => :failed
+  "skipped" => :skipped
+  else      => none
+}

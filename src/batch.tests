@@ -1,0 +1,31 @@
+import ./samples { drawn }
+
+fn read(lines: [Str]) -> List<Entry> {
+  var batch = Batch.new()
+  for line in lines { batch.add_line(line) }
+  batch.entries()
+}
+
+test "results are gathered by test, in the order of the names" {
+  expect read(["2 failed b\n", "1 skipped a\n", "\n", "0 passed b\n", "2 passed b\n"])
+    == [Entry { test: "a", history: drawn(".s") }, Entry { test: "b", history: drawn("P.M") }]
+}
+
+test "a name is the rest of its line, without the blanks around it" {
+  expect read([" 1\tpassed   adds  1 and é \r\n"])
+    == [Entry { test: "adds  1 and é", history: drawn(".P") }]
+}
+
+test "the largest build is accepted" {
+  expect read(["9223372036854775807 failed a\n"])[0].history.outcome_on(Int.max_value()) == :failed
+}
+
+test "a line that isn't a result is refused" {
+  expect read(["1 passed test_par"]) fails :cut_short
+  expect read(["{each("-1", "+1", "1.5", "x", "9223372036854775808")} passed a\n"]) fails :bad_build
+  expect read(["1 {each("mixed", "not-run", "PASSED", "")} a\n"]) fails :bad_outcome
+  expect read(["1 passed \n"]) fails :no_test
+
+  var batch = Batch.new()
+  expect batch.add_line(concat(["1 passed ", [0xff], "\n"])) fails :not_utf8
+}

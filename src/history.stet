@@ -64,6 +64,22 @@ pub fn History.new() -> History {
   History {}
 }
 
+// For streaks that come from a file. Returns none unless they're as a history would keep them.
+pub fn History.of(take streaks: List<Streak>) -> History? {
+  claim (result is not none) == (is_stitched(old streaks) and has_no_idle_end(old streaks))
+  claim if result is some(history) { history.streaks == old streaks }
+
+  for at in 1..streaks.size {
+    invariant is_stitched(streaks[..min(at, streaks.size)])
+
+    if streaks[at - 1].last >= streaks[at].last { return none }
+    if streaks[at - 1].outcome == streaks[at].outcome { return none }
+  }
+
+  if streaks.last()?.outcome == :not_run { return none }
+  History { streaks }
+}
+
 pub fn History.outcome_on(self, build: Build) -> Outcome {
   claim result == @at(build)
 

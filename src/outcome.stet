@@ -1,11 +1,18 @@
 // What happened to one test on one build, and how two reports of that combine.
 
-pub table Outcome | word: Str {
-  not_run         | "not-run"
-  skipped         | "skipped"
-  passed          | "passed"
-  failed          | "failed"
-  mixed           | "mixed"
+// `code` stands for the outcome in sealed files, so it must never change.
+pub table Outcome | word: Str | code: u8 {
+  not_run         | "not-run" | 0
+  skipped         | "skipped" | 1
+  passed          | "passed"  | 2
+  failed          | "failed"  | 3
+  mixed           | "mixed"   | 4
+}
+
+pub fn Outcome.from_code(code: u8) -> Outcome? {
+  claim every outcome: Outcome { (result == outcome) == (outcome.code == code) }
+
+  try Outcome.all.first_where(outcome => outcome.code == code)
 }
 
 pub fn Outcome.has_pass(self) -> Bool { self is :passed | :mixed }

@@ -1,0 +1,72 @@
+import system { FakeDisk }
+import ./outcome { Outcome }
+import ./samples { drawn, history_of }
+
+with Fs, Disk, FileInfo, FileControl = FakeDisk.new()
+
+fn seal(entries: [Entry], block_size: Size) {
+  var left = entries.reversed()
+  write("file", block_size, () => left.pop())
+}
+
+fn read_all() -> List<Entry> {
+  var reader = open("file"), entries = List<Entry>()
+  while reader.next() is some(entry) { entries.push(entry) }
+  entries
+}
+
+fn sample() -> List<Entry> {
+  [
+    Entry { test: "net.dial", history: drawn("PPF") },
+    Entry { test: "net.listen", history: drawn(".s") },
+    Entry { test: "parse", history: drawn("M") },
+  ]
+}
+
+test "the format, worked by hand" {
+  seal([Entry { test: "a", history: drawn("P") }], full_block_size)
+  bytes: List<u8> = [0, 1, 'a', 1, 2, 0]
+  index = concat([[6], crc.crc32c(0, bytes).le_bytes(), [1, 'a']])
+  footer = concat([[7, 0, 0, 0, 0, 0, 0, 0], crc.crc32c(0, index).le_bytes(), "STREAKS1"])
+  expect io.read("file") == bytes + index + footer
+}
+
+test "every test is read in order and found by name, whatever the size of a block" (
+  tests: Map<u8, List<Outcome>>,
+  block_size: u8,
+) {
+  entries = tests
+    .map((number, outcomes) => Entry { test: "t{number}", history: history_of(outcomes) })
+    .sorted_by(entry => entry.test[..])
+  seal(entries, block_size)
+  expect read_all() == entries
+
+  reader = open("file")
+  expect reader.find("") is none
+  for entry in entries {
+    expect reader.find(entry.test) == entry.history
+    expect reader.find("{entry.test}!") is none
+  }
+}
+
+test "a flip of any bit is reported" {
+  seal(sample(), 20)
+  whole = io.read("file")
+  for bit in 0..whole.size * 8 {
+    var bytes = copy whole
+    bytes[bit / 8] ^= u8(1 << (bit % 8))
+    Fs.files["file"] = bytes
+    expect read_all() fails Damaged { file: "file" }
+  }
+}
+
+test "a file that has lost its start or its end is reported" {
+  seal(sample(), 20)
+  whole = io.read("file")
+  for size in 0..whole.size {
+    for part in [whole.first_items(size), whole.last_items(size)] {
+      Fs.files["file"] = copy part
+      expect read_all() fails Damaged { file: "file" }
+    }
+  }
+}

@@ -1,0 +1,62 @@
+// Which files make up a store. Batches are numbered from 1 as they're sealed, and a file is named
+// for the batches that it holds. So the names alone say which files are current, and whether one
+// is missing.
+
+// The batches from `first` to `last`.
+pub data Span { first: Int, last: Int } where 1 <= first <= last
+
+pub spec fn Span.holds(self, batch: Int) -> Bool { @first <= batch <= @last }
+
+pub fn Span.file_name(self) -> Text { "{@first.zero_pad(6)}-{@last.zero_pad(6)}.streaks" }
+
+// Returns none for a file that isn't the store's.
+pub fn Span.of_file(name: Str) -> Span? {
+  (from, to) = (try name.strip_suffix(".streaks")).cut('-')
+  first = try from.to_int()
+  last = try (try to).to_int()
+  if not (1 <= first <= last) { return none }
+  span = Span { first, last }
+  if span.file_name() == name { span } else { none }
+}
+
+// `live` is oldest first. `replaced` has the files whose batches are all in live ones too.
+pub data Layout { live: List<Span>, replaced: List<Span> }
+
+pub data MissingBatches { span: Span }
+
+pub fn newest_batch(live: [Span]) -> Int { live.last()?.last else 0 }
+
+spec fn has_every_batch(live: [Span]) -> Bool {
+  every batch in 1..=newest_batch(live) {
+    any file in live { file.holds(batch) }
+  }
+}
+
+pub fn arrange(files: [Span]) -> Layout {
+  // No batch up to the newest is left out, so the replaced files can go.
+  claim if succeeds {
+    every file in files { file.last <= newest_batch(result.live) }
+  }
+
+  claim if succeeds { has_every_batch(result.live) }
+  claim if succeeds {
+    every file in result.live { files.has(file) and not result.replaced.has(file) }
+  }
+
+  in_order = files.sorted_by(file => (file.first, -file.last))
+  var live = List<Span>()
+  for at, file in in_order {
+    invariant has_every_batch(live)
+    invariant every kept in live { files.has(kept) }
+    invariant every seen in in_order[..at] { seen.last <= newest_batch(live) }
+
+    newest = newest_batch(live)
+    if file.first - 1 > newest {
+      fail MissingBatches { span: Span { first: newest + 1, last: file.first - 1 } }
+    }
+
+    if file.last > newest { live.push(file) }
+  }
+
+  Layout { replaced: files.filter(file => not live.has(file)), live }
+}

@@ -1,0 +1,21 @@
+fn span(first: Int, last: Int) -> Span { Span { first, last } }
+
+test "a file's name says which batches it has" {
+  expect span(3, 12).file_name() == "000003-000012.streaks"
+  expect Span.of_file("000003-1000000.streaks") == span(3, 1_000_000)
+}
+
+test "other names aren't the store's" {
+  name = each("notes", "3-12.streaks", "000002-000001.streaks", "000000-000001.streaks", ".streaks")
+  expect Span.of_file(name) is none
+}
+
+test "the files that a merged one covers are replaced" {
+  expect arrange([span(1, 2), span(3, 3), span(3, 5), span(4, 5), span(6, 6)])
+    == Layout { live: [span(1, 2), span(3, 5), span(6, 6)], replaced: [span(3, 3), span(4, 5)] }
+}
+
+test "a gap is reported" {
+  expect arrange([span(2, 2)]) fails MissingBatches { span: Span { first: 1, last: 1 } }
+  expect arrange([span(1, 2), span(6, 6)]) fails MissingBatches { span: Span { first: 3, last: 5 } }
+}

@@ -1,0 +1,26 @@
+// The lines that the queries print. Names come last, as they do in the input.
+import printf
+import ./history { Build, Entry, History, end_of }
+
+// A line for each streak, from the test's first result to its last.
+pub fn streak_lines(history: History) -> Text {
+  var lines = ""
+  for at, streak in history.streaks {
+    if at == 0 and streak.outcome == :not_run { continue }
+    first = end_of(history.streaks[..at]) + 1
+    lines.add("{range_text(first, streak.last)} {streak.outcome.word}\n")
+  }
+
+  lines
+}
+
+pub fn outcome_line(entry: Entry, build: Build) -> Text {
+  "{entry.history.outcome_on(build).word} {name_text(entry.test)}\n"
+}
+
+pub fn range_text(first: Int, last: Int) -> Text {
+  if first == last { "{first}" } else { "{first}-{last}" }
+}
+
+// Anyone who can add a test chooses its name, so it mustn't be able to control a terminal.
+pub fn name_text(test: Str) -> Text { printf.replace_control_chars(test) }

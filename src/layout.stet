@@ -60,3 +60,22 @@ pub fn arrange(files: [Span]) -> Layout {
 
   Layout { replaced: files.filter(file => not live.has(file)), live }
 }
+
+// A query reads every live file, so merges keep them to this many.
+pub const max_live_files = 8
+
+// Given the sizes of the live files, oldest first, returns how many of the newest are due to be
+// merged. The oldest are spared while each is larger than all the newer ones together, so that a
+// long history isn't rewritten for each few builds.
+pub fn count_to_merge(sizes: [Size]) -> Size {
+  claim if sizes.size <= max_live_files {
+    result == 0
+  } else {
+    2 <= result <= sizes.size and sizes.size - result + 1 <= max_live_files
+  }
+
+  if sizes.size <= max_live_files { return 0 }
+  var spared = 0
+  while spared < max_live_files - 1 and sizes[spared] > sizes[spared + 1..].sum() { spared += 1 }
+  sizes.size - spared
+}

@@ -19,3 +19,10 @@ test "a gap is reported" {
   expect arrange([span(2, 2)]) fails MissingBatches { span: Span { first: 1, last: 1 } }
   expect arrange([span(1, 2), span(6, 6)]) fails MissingBatches { span: Span { first: 3, last: 5 } }
 }
+
+test "a merge spares the old files that outweigh the newer ones" {
+  expect count_to_merge([1, 1, 1, 1, 1, 1, 1, 1]) == 0
+  expect count_to_merge([8, 1, 1, 1, 1, 1, 1, 1, 1]) == 9
+  expect count_to_merge([100, 20, 1, 1, 1, 1, 1, 1, 1]) == 7
+  expect count_to_merge([512, 256, 128, 64, 32, 16, 8, 4, 2, 1]) == 3
+}

@@ -17,6 +17,8 @@ type Command =
   | add(files: List<cli.File>)  // seal "BUILD OUTCOME TEST" lines, from files or standard input
   | history(test: cli.AnyText)  // print a test's streaks
   | build(number: Build)        // print every test's outcome on one build
+  | merge                       // merge all the sealed files into one
+  | check                       // read every file, and print the store's size
 
 Options is cli.Cli { store as "STORE", command as "COMMAND" }
 
@@ -28,6 +30,8 @@ fn run(folder: Path, command: Command) {
     :add(files) => add_results(folder, files)
     :history(test) => print_text(report.streak_lines(history_of(folder, test.text())))
     :build(number) => print_each_test(folder, entry => report.outcome_line(entry, number))
+    :merge => store.compact(folder, :everything)
+    :check => print_text(report.summary_line(store.open(folder).check()))
   }
 }
 
@@ -46,6 +50,9 @@ fn add_results(folder: Path, files: [cli.File]) {
   if test_count > 0 { store.add(folder, entries) }
   added = results.result_count.with_noun("result", "results")
   print_text("added {added} of {test_count.with_noun("test", "tests")}\n")
+
+  // This comes after the report, since the results are safe even if the merge fails.
+  if test_count > 0 { store.compact(folder, :if_due) }
 }
 
 fn read_results(take input: io.Reader, edit results: Batch) {

@@ -37,6 +37,17 @@ test "late results and reruns are stitched into a test's history" with scenarios
   })
 }
 
+test "a merge changes the files, and not the streaks" with scenarios {
+  with_tool(() => {
+    expect run_command("db merge") == complaint(1, "no results are stored in \"db\"")
+    for file in ["nightly", "late", "rerun"] { _ = printed("db add {file}") }
+    expect printed("db check") == "3 tests, 10 streaks, 3 files, 139 bytes\n"
+    expect printed("db merge") == ""
+    expect printed("db check") == "3 tests, 10 streaks, 1 file, 59 bytes\n"
+    expect printed("db history a") == "1-3 passed\n4 not-run\n5 mixed\n6 failed\n"
+  })
+}
+
 test "one bad line or file refuses the whole batch" with scenarios {
   with_tool(() => {
     write_file("bad", "1 passed a\n2 broke a\n")
@@ -92,9 +103,29 @@ test "whatever fails, a later batch is added whole or not at all" with scenarios
   })
 }
 
+// The next batch after these sets off a merge.
+fn add_eight_batches() {
+  for build in 1..=8 { _ = printed("db add", "{build} passed a\n") }
+}
+
+test "whatever fails, a batch that sets off a merge loses nothing" with scenarios {
+  with_tool(() => {
+    add_eight_batches()
+    check_all_or_nothing("db add late rerun", reads: reads)
+  })
+}
+
+test "whatever fails, a merge loses nothing" with scenarios {
+  with_tool(() => {
+    for file in ["nightly", "late", "rerun"] { _ = printed("db add {file}") }
+    check_all_or_nothing("db merge", reads: reads + ["db check"])
+  })
+}
+
 table Concurrent | arguments: Str {
   add_late       | "db add late"
   add_rerun      | "db add rerun"
+  merge          | "db merge"
   read           | "db build 5"
 }
 
@@ -103,7 +134,7 @@ test "two commands at once act as if one ran after the other" (
   second: Concurrent,
 ) with scenarios {
   with_tool(() => {
-    _ = printed("db add nightly")
+    add_eight_batches()
     check_concurrent(first.arguments, second.arguments, reads: reads)
   })
 }

@@ -1,6 +1,7 @@
 // The lines that the queries print. Names come last, as they do in the input.
 import printf
 import ./history { Build, Entry, History, end_of }
+import ./store { Summary }
 
 // A line for each streak, from the test's first result to its last.
 pub fn streak_lines(history: History) -> Text {
@@ -16,6 +17,13 @@ pub fn streak_lines(history: History) -> Text {
 
 pub fn outcome_line(entry: Entry, build: Build) -> Text {
   "{entry.history.outcome_on(build).word} {name_text(entry.test)}\n"
+}
+
+pub fn summary_line(summary: Summary) -> Text {
+  tests = summary.tests.with_noun("test", "tests")
+  streaks = summary.streaks.with_noun("streak", "streaks")
+  files = summary.files.with_noun("file", "files")
+  "{tests}, {streaks}, {files}, {summary.bytes.with_commas()} bytes\n"
 }
 
 pub fn range_text(first: Int, last: Int) -> Text {

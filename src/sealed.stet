@@ -92,6 +92,8 @@ fn read_index(file: io.File) -> List<IndexRow> {
   index
 }
 
+pub fn Reader.size(self) -> Size { @file.size() }
+
 // Reads only the block that could have the test.
 pub fn Reader.find(self, test: Str) -> History? {
   at = @index.partition_point(row => row.last_test < test)

@@ -2,6 +2,7 @@
 // a test's history is the merge of them all.
 //
 // Writers take turns by a lock on the folder. A reader holds it just while it opens the files.
+import file_changes
 import io
 import ./history { Entry, History, merge }
 import ./layout { Layout, Span }
@@ -16,6 +17,36 @@ pub fn add(folder: Path, take entries: List<Entry>) {
   batch = layout.newest_batch(settled_layout(folder).live) + 1
   entries.reverse()
   sealed.write(path_of(folder, Span { first: batch, last: batch }), next: () => entries.pop())
+}
+
+pub type Extent = if_due | everything
+
+// Merges the newest files into one. Its name marks them as replaced the moment that it appears,
+// so it's safe to stop at any point, and the next merge tidies up.
+pub fn compact(folder: Path, extent: Extent) {
+  _lock = lock_existing(folder, shared: false)
+  live = settled_layout(folder).live
+  if live.is_empty() { fail NoResults {} }
+  chosen = match extent {
+    :if_due => live.last_items(layout.count_to_merge(live.map(span => size_of(folder, span))))
+    :everything => live[..]
+  }
+
+  if chosen.size > 1 {
+    merged = Span { first: chosen[0].first, last: layout.newest_batch(chosen) }
+    var entries = open_files(folder, chosen).scan()
+    sealed.write(path_of(folder, merged), next: () => entries.next())
+  }
+
+  for span in read_layout(folder).replaced { io.remove(path_of(folder, span), durable: false) }
+  _ = file_changes.remove_temps(folder)
+  io.sync(folder)
+}
+
+fn size_of(folder: Path, span: Span) -> Size { io.open(path_of(folder, span)).size() }
+
+fn lock_existing(folder: Path, shared: Bool) -> io.Lock {
+  io.lock("{folder}/", shared: shared) catch io.Error { reason: :missing, .. } { fail NoResults {} }
 }
 
 // A writer that was killed may have left a file whose name isn't durable yet. That has to be made
@@ -35,10 +66,7 @@ fn path_of(folder: Path, span: Span) -> Path { "{folder}/{span.file_name()}" }
 pub type Snapshot { readers: List<sealed.Reader> }
 
 pub fn open(folder: Path) -> Snapshot {
-  _lock = io.lock("{folder}/", shared: true) catch io.Error { reason: :missing, .. } {
-    fail NoResults {}
-  }
-
+  _lock = lock_existing(folder, shared: true)
   live = read_layout(folder).live
   if live.is_empty() { fail NoResults {} }
   open_files(folder, live)
@@ -92,4 +120,17 @@ fn Scan.first_test(self) -> Str? {
   }
 
   first
+}
+
+pub data Summary { files: Int, bytes: Int, tests: Int = 0, streaks: Int = 0 }
+
+// Reads every byte of every file, so it finds any damage.
+pub fn Snapshot.check(take self) -> Summary {
+  var summary = Summary { files: @readers.size, bytes: @readers.sum(reader => reader.size()) }
+  for entry in @scan() {
+    summary.tests += 1
+    summary.streaks += entry.history.streaks.size
+  }
+
+  summary
 }

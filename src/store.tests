@@ -34,3 +34,43 @@ test "a lost file is reported, and isn't read as builds that weren't run" {
   io.remove("db/000002-000002.streaks")
   expect open("db") fails layout.MissingBatches { span: Span { first: 2, last: 2 } }
 }
+
+test "a merge leaves one file with the same histories, and spares other people's files" {
+  add_overlapping_batches()
+  Fs.files["db/notes.txt"] = []
+  compact("db", :everything)
+  expect io.list_names("db") == ["000001-000003.streaks", "notes.txt"]
+  expect open("db").scan().list() == merged_batches()
+}
+
+test "a snapshot outlives a merge of its files" {
+  add_overlapping_batches()
+  snapshot = open("db")
+  add("db", [entry("e", "P")])
+  compact("db", :everything)
+  expect snapshot.scan().list() == merged_batches()
+}
+
+test "a merge that meets damage removes nothing" {
+  add_overlapping_batches()
+  Fs.files["db/000003-000003.streaks"][2] ^= 1
+  names = io.list_names("db")
+  expect compact("db", :everything) fails sealed.Damaged { .. }
+  expect io.list_names("db") == names
+}
+
+test "builds on which nothing changes take no more room" {
+  var sizes = List<Int>()
+  for build in 0..100 {
+    add("db", [entry("a", ".".repeat(build) + "P")])
+    compact("db", :if_due)
+    expect io.list_names("db").size <= 8
+    if build is 9 | 99 {
+      compact("db", :everything)
+      sizes.push(open("db").check().bytes)
+    }
+  }
+
+  expect sizes[0] == sizes[1]
+  expect open("db").find("a") == drawn("P".repeat(100))
+}

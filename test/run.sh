@@ -15,3 +15,6 @@ expect_output 'added 3 results of 1 test\n' add nightly
 printf '3 passed a\n5 passed a\n' | expect_output 'added 2 results of 1 test\n' add
 expect_output '1-3 passed\n4 not-run\n5 mixed\n' history a
 expect_output 'mixed a\n' build 5
+expect_output '' merge
+[ "$(ls -A db)" = 000001-000002.streaks ]
+expect_output '1-3 passed\n4 not-run\n5 mixed\n' history a

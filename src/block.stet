@@ -21,7 +21,7 @@ pub fn put_entry(edit out: List<u8>, previous: Str, entry: Entry) {
   leb128.put(edit out, u64(streaks.size))
   for at, streak in streaks {
     out.push(streak.outcome.code)
-    leb128.put(edit out, u64(streak.last - 1 - end_of(streaks[..at])))
+    leb128.put(edit out, u64(streak.last - entry.history.start_of(at)))
   }
 }
 

@@ -40,6 +40,13 @@ pub fn end_of(streaks: [Streak]) -> Int {
   if streaks.last() is some(streak) { streak.last } else { -1 }
 }
 
+// The first build of the streak at `at`.
+pub fn History.start_of(self, at: Size) -> Build {
+  require at < @streaks.size
+
+  if at == 0 { 0 } else { @streaks[at - 1].last + 1 }
+}
+
 // Gives `outcome` to the builds after the streaks' end, up to `last`.
 fn stitch(edit streaks: List<Streak>, last: Build, outcome: Outcome) {
   proved require is_stitched(streaks) and end_of(streaks) < last
@@ -87,16 +94,39 @@ pub fn History.outcome_on(self, build: Build) -> Outcome {
   streak_or_idle(@streaks, at).outcome
 }
 
-// Records the outcome of a build that's later than all the others.
-pub fn History.append(edit self, build: Build, outcome: Outcome) {
-  require end_of(@streaks) < build, outcome != :not_run
+// Gives an outcome to the builds from `first` to `last`, which are later than all the others.
+pub fn History.append(edit self, first: Build, last: Build, outcome: Outcome) {
+  require end_of(@streaks) < first <= last, outcome != :not_run
 
-  claim every other: Build {
-    @at(other) == if other == build { outcome } else { (old self).at(other) }
+  claim end_of(@streaks) == last
+  claim every build: Build {
+    @at(build) == if first <= build <= last { outcome } else { (old self).at(build) }
   }
 
-  if end_of(@streaks) < build - 1 { stitch(edit @streaks, build - 1, :not_run) }
-  stitch(edit @streaks, build, outcome)
+  if end_of(@streaks) < first - 1 { stitch(edit @streaks, first - 1, :not_run) }
+  stitch(edit @streaks, last, outcome)
+}
+
+// The history as it would be if only the builds from `first` to `last` had been run.
+pub fn History.within(self, first: Build, last: Build) -> History {
+  claim every build: Build {
+    result.at(build) == if first <= build <= last { @at(build) } else { :not_run }
+  }
+
+  var kept = History.new()
+  for at, streak in @streaks {
+    invariant end_of(kept.streaks) <= end_of(@streaks[..at])
+    invariant every build: Build {
+      kept.at(build)
+        == if first <= build <= min(last, end_of(@streaks[..at])) { @at(build) } else { :not_run }
+    }
+
+    from = max(@start_of(at), first)
+    to = min(streak.last, last)
+    if from <= to and streak.outcome != :not_run { kept.append(from, to, streak.outcome) }
+  }
+
+  kept
 }
 
 // Combines two histories a streak at a time, however many builds each streak has.

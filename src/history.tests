@@ -20,7 +20,7 @@ test "streaks are merged without being expanded" {
   top = Int.max_value()
   long = History { streaks: [Streak { last: top, outcome: :passed }] }
   var rerun = History.new()
-  rerun.append(top - 1, :failed)
+  rerun.append(top - 1, top - 1, :failed)
   expect merge(long, rerun).streaks == [
     Streak { last: top - 2, outcome: :passed },
     Streak { last: top - 1, outcome: :mixed },
@@ -32,4 +32,10 @@ test "a merge agrees with combining each build" (pairs: List<(Outcome, Outcome)>
   merged = merge(history_of(pairs.map(pair => pair.0)), history_of(pairs.map(pair => pair.1)))
   for build, (a, b) in pairs { expect merged.outcome_on(build) == combine(a, b) }
   expect merged.outcome_on(pairs.size) == :not_run
+}
+
+test "a window cuts the streaks at its edges" {
+  expect drawn("PPFF.sPP").within(1, 4) == drawn(".PFF")
+  expect drawn("PPFF").within(3, Int.max_value()) == drawn("...F")
+  expect drawn("PPFF").within(3, 2) == drawn("")
 }

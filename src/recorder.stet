@@ -40,7 +40,7 @@ pub fn Recorder.record(edit self, run: Run) {
 
   @runs = proof_only(@runs + [run])
   if end_of(@history.streaks) < run.build {
-    @history.append(run.build, run.outcome)
+    @history.append(run.build, run.build, run.outcome)
     return
   }
 
@@ -67,6 +67,6 @@ fn history_from(runs: [Run]) -> History {
   }
 
   var single = History.new()
-  if runs.first() is some(run) { single.append(run.build, run.outcome) }
+  if runs.first() is some(run) { single.append(run.build, run.build, run.outcome) }
   single
 }

@@ -1,6 +1,6 @@
 // The lines that the queries print. Names come last, as they do in the input.
 import printf
-import ./history { Build, Entry, History, end_of }
+import ./history { Build, Entry, History }
 import ./store { Summary }
 
 // A line for each streak, from the test's first result to its last.
@@ -8,8 +8,7 @@ pub fn streak_lines(history: History) -> Text {
   var lines = ""
   for at, streak in history.streaks {
     if at == 0 and streak.outcome == :not_run { continue }
-    first = end_of(history.streaks[..at]) + 1
-    lines.add("{range_text(first, streak.last)} {streak.outcome.word}\n")
+    lines.add("{range_text(history.start_of(at), streak.last)} {streak.outcome.word}\n")
   }
 
   lines

@@ -6,7 +6,7 @@ import ./outcome { Outcome }
 pub fn history_of(outcomes: [Outcome]) -> History {
   var built = History.new()
   for build, outcome in outcomes {
-    if outcome != :not_run { built.append(build, outcome) }
+    if outcome != :not_run { built.append(build, build, outcome) }
   }
 
   built

@@ -4,6 +4,7 @@ import io
 import streams
 import system
 import ./batch { Batch }
+import ./failure
 import ./history { Build, Entry, History }
 import ./layout
 import ./report
@@ -16,11 +17,17 @@ data Options { store: cli.File, command: Command }
 type Command =
   | add(files: List<cli.File>)  // seal "BUILD OUTCOME TEST" lines, from files or standard input
   | history(test: cli.AnyText)  // print a test's streaks
-  | build(number: Build)        // print every test's outcome on one build
-  | merge                       // merge all the sealed files into one
-  | check                       // read every file, and print the store's size
+  | build(number: Build)  // print every test's outcome on one build
+  | began(test: cli.AnyText?, Began)  // print where a test's failure began, or every failing test's
+  | merge  // merge all the sealed files into one
+  | check  // read every file, and print the store's size
+
+data Began {
+  at: Build?,  // answer as of this build, and not the latest
+}
 
 Options is cli.Cli { store as "STORE", command as "COMMAND" }
+Began is cli.Cli { at as "--at BUILD" }
 
 // The input or the question was at fault, and nothing was changed.
 data Refused { message: Text }
@@ -30,6 +37,7 @@ fn run(folder: Path, command: Command) {
     :add(files) => add_results(folder, files)
     :history(test) => print_text(report.streak_lines(history_of(folder, test.text())))
     :build(number) => print_each_test(folder, entry => report.outcome_line(entry, number))
+    :began(test, options) => print_failures(folder, test?.text(), options.at else Int.max_value())
     :merge => store.compact(folder, :everything)
     :check => print_text(report.summary_line(store.open(folder).check()))
   }
@@ -64,6 +72,20 @@ fn read_results(take input: io.Reader, edit results: Batch) {
   }
 }
 
+fn print_failures(folder: Path, test: Str?, build: Build) {
+  if test is some(name) {
+    print_text(match failure.as_of(history_of(folder, name), build) {
+      some(found) => report.failure_line(name, found)
+      none => report.not_failing_line(name)
+    })
+  } else {
+    print_each_test(folder, entry => match failure.as_of(entry.history, build) {
+      some(found) => report.failure_line(entry.test, found)
+      none => ""
+    })
+  }
+}
+
 fn history_of(folder: Path, test: Str) -> History {
   store.open(folder).find(test) else fail Refused { message: "no test is named \"{test}\"" }
 }
@@ -80,8 +102,8 @@ fn complain(exit_code: u8, message: Str) -> u8 {
 
 fn main() -> u8 {
   options = cli.read<Options>("streaks") catch e { return cli.report(e) }
-  run(options.store.path(), options.command) catch failure {
-    return match failure {
+  run(options.store.path(), options.command) catch e {
+    return match e {
       Refused(refusal) => complain(1, refusal.message)
       store.NoResults(_) => complain(1, "no results are stored in \"{options.store.text()}\"")
       sealed.Damaged(damage) => complain(3, "\"{damage.file}\" is damaged")

@@ -37,6 +37,21 @@ test "late results and reruns are stitched into a test's history" with scenarios
   })
 }
 
+test "late results narrow down where a failure began" with scenarios {
+  with_tool(() => {
+    _ = printed("db add nightly")
+    expect printed("db began a") == "began in builds 3-5, last seen at 5: a\n"
+    _ = printed("db add late rerun")
+    expect printed("db began a") == "began in builds 4-5, last seen at 6: a\n"
+    _ = printed("db add", "4 passed a\n7 passed b\n")
+    expect printed("db began")
+      == "began at build 5, last seen at 6: a\nbegan at or before build 3, last seen at 3: c\n"
+    expect printed("db began b") == "not failing: b\n"
+    expect printed("db began --at 2") == "began at or before build 1, last seen at 1: b\n"
+    expect printed("db began a --at 4") == "not failing: a\n"
+  })
+}
+
 test "a merge changes the files, and not the streaks" with scenarios {
   with_tool(() => {
     expect run_command("db merge") == complaint(1, "no results are stored in \"db\"")

@@ -1,5 +1,6 @@
 // The lines that the queries print. Names come last, as they do in the input.
 import printf
+import ./failure { Failure }
 import ./history { Build, Entry, History }
 import ./store { Summary }
 
@@ -18,6 +19,20 @@ pub fn outcome_line(entry: Entry, build: Build) -> Text {
   "{entry.history.outcome_on(build).word} {name_text(entry.test)}\n"
 }
 
+pub fn failure_line(test: Str, failure: Failure) -> Text {
+  start = if failure.earliest == failure.first_seen {
+    "at build {failure.first_seen}"
+  } else if failure.earliest == 0 {
+    "at or before build {failure.first_seen}"
+  } else {
+    "in builds {failure.earliest}-{failure.first_seen}"
+  }
+
+  "began {start}, last seen at {failure.last_seen}: {name_text(test)}\n"
+}
+
+pub fn not_failing_line(test: Str) -> Text { "not failing: {name_text(test)}\n" }
+
 pub fn summary_line(summary: Summary) -> Text {
   tests = summary.tests.with_noun("test", "tests")
   streaks = summary.streaks.with_noun("streak", "streaks")
@@ -30,4 +45,4 @@ pub fn range_text(first: Int, last: Int) -> Text {
 }
 
 // Anyone who can add a test chooses its name, so it mustn't be able to control a terminal.
-pub fn name_text(test: Str) -> Text { printf.replace_control_chars(test) }
+fn name_text(test: Str) -> Text { printf.replace_control_chars(test) }

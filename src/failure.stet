@@ -1,0 +1,61 @@
+// Where a test's failure began. A failure lasts until a build on which the test only passed.
+import ./history { Build, History }
+
+// It began on one of the builds from `earliest` to `first_seen`.
+pub data Failure { earliest: Build, first_seen: Build, last_seen: Build }
+
+// The failure that stood at `build`, going by the results up to there.
+pub fn as_of(history: History, build: Build) -> Failure? {
+  claim if result is some(failure) {
+    is_start(history, failure) and is_standing(history, failure, build)
+  }
+
+  // A failure is only left out if the test has passed since.
+  claim if result is none {
+    every failed in 0..=build {
+      if history.at(failed).has_failure() {
+        any later in failed..=build { history.at(later) == :passed }
+      }
+    }
+  }
+
+  known = history.within(0, build)
+  streaks = known.streaks
+  last_failing = try streaks.find_last_where(streak => streak.outcome.has_failure())
+  last_pass = streaks.find_last_where(streak => streak.outcome == :passed)
+  since = if last_pass is some(at) { at + 1 } else { 0 }
+  if last_failing < since { return none }
+
+  var first_failing = since
+  while not streaks[first_failing].outcome.has_failure() { first_failing += 1 }
+  Failure {
+    earliest: known.start_of(since),
+    first_seen: known.start_of(first_failing),
+    last_seen: streaks[last_failing].last,
+  }
+}
+
+// The range runs from just after a pass to the first failure, over only untested builds.
+spec fn is_start(history: History, failure: Failure) -> Bool {
+  failure.earliest <= failure.first_seen
+    and (failure.earliest == 0 or history.at(failure.earliest - 1) == :passed)
+    and history.at(failure.first_seen).has_failure()
+    and every build in failure.earliest..failure.first_seen { history.at(build).is_untested() }
+}
+
+// Up to `now`, the test hasn't passed since the failure began, or been run since it was last seen.
+spec fn is_standing(history: History, failure: Failure, now: Int) -> Bool {
+  failure.first_seen <= failure.last_seen <= now
+    and history.at(failure.last_seen).has_failure()
+    and every build in failure.first_seen..=now {
+      history.at(build) != :passed
+        and (build <= failure.last_seen or history.at(build).is_untested())
+    }
+}
+
+// Nobody's build is blamed when the one before it could be at fault.
+pub proof fn never_blames_after_a_gap(history: History, build: Build) {
+  claim if as_of(history, build) is some(failure) and failure.first_seen > 0 {
+    (failure.earliest == failure.first_seen) == (history.at(failure.first_seen - 1) == :passed)
+  }
+}

@@ -5,6 +5,7 @@ import streams
 import system
 import ./batch { Batch }
 import ./failure
+import ./flips { Ranked }
 import ./history { Build, Entry, History }
 import ./layout
 import ./report
@@ -19,6 +20,7 @@ type Command =
   | history(test: cli.AnyText)  // print a test's streaks
   | build(number: Build)  // print every test's outcome on one build
   | began(test: cli.AnyText?, Began)  // print where a test's failure began, or every failing test's
+  | flips(Flips)  // rank the tests that flip most often
   | merge  // merge all the sealed files into one
   | check  // read every file, and print the store's size
 
@@ -26,8 +28,17 @@ data Began {
   at: Build?,  // answer as of this build, and not the latest
 }
 
+data Flips {
+  top: Top = 10,    // print at most this many tests
+  from: Build = 0,  // leave out the builds before this one
+  to: Build?,       // leave out the builds after this one
+} where from <= (to else from), "--from is after --to"
+
+type Top = Int where it >= 1
+
 Options is cli.Cli { store as "STORE", command as "COMMAND" }
 Began is cli.Cli { at as "--at BUILD" }
+Flips is cli.Cli { top as "--top N", from as "--from BUILD", to as "--to BUILD" }
 
 // The input or the question was at fault, and nothing was changed.
 data Refused { message: Text }
@@ -38,6 +49,7 @@ fn run(folder: Path, command: Command) {
     :history(test) => print_text(report.streak_lines(history_of(folder, test.text())))
     :build(number) => print_each_test(folder, entry => report.outcome_line(entry, number))
     :began(test, options) => print_failures(folder, test?.text(), options.at else Int.max_value())
+    :flips(options) => print_ranking(folder, options)
     :merge => store.compact(folder, :everything)
     :check => print_text(report.summary_line(store.open(folder).check()))
   }
@@ -84,6 +96,17 @@ fn print_failures(folder: Path, test: Str?, build: Build) {
       none => ""
     })
   }
+}
+
+fn print_ranking(folder: Path, options: Flips) {
+  last = options.to else Int.max_value()
+  var flaky = List<Ranked>()
+  for entry in store.open(folder).scan() {
+    count = flips.count(entry.history.within(options.from, last))
+    if count > 0 { flaky.push(Ranked { test: entry.test, flips: count }) }
+  }
+
+  print_text(report.ranking_lines(flips.rank(flaky, options.top)))
 }
 
 fn history_of(folder: Path, test: Str) -> History {

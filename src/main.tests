@@ -52,6 +52,19 @@ test "late results narrow down where a failure began" with scenarios {
   })
 }
 
+test "tests are ranked by their flips, in all builds or in some" with scenarios {
+  with_tool(() => {
+    _ = printed("db add nightly late rerun")
+    expect printed("db flips") == "1 a\n1 b\n"
+    _ = printed("db add", "3 passed b\n9 failed b\n")
+    expect printed("db flips") == "2 b\n1 a\n"
+    expect printed("db flips --top 1") == "2 b\n"
+    expect printed("db flips --from 6") == ""
+    expect printed("db flips --from 1 --to 4") == "1 b\n"
+    expect run_command("db flips --from 2 --to 1").exit_code == 2
+  })
+}
+
 test "a merge changes the files, and not the streaks" with scenarios {
   with_tool(() => {
     expect run_command("db merge") == complaint(1, "no results are stored in \"db\"")

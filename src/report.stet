@@ -1,6 +1,7 @@
 // The lines that the queries print. Names come last, as they do in the input.
 import printf
 import ./failure { Failure }
+import ./flips { Ranked }
 import ./history { Build, Entry, History }
 import ./store { Summary }
 
@@ -32,6 +33,10 @@ pub fn failure_line(test: Str, failure: Failure) -> Text {
 }
 
 pub fn not_failing_line(test: Str) -> Text { "not failing: {name_text(test)}\n" }
+
+pub fn ranking_lines(ranking: [Ranked]) -> Text {
+  ranking.map(ranked => "{ranked.flips} {name_text(ranked.test)}\n").join("")
+}
 
 pub fn summary_line(summary: Summary) -> Text {
   tests = summary.tests.with_noun("test", "tests")

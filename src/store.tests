@@ -74,3 +74,28 @@ test "builds on which nothing changes take no more room" {
   expect sizes[0] == sizes[1]
   expect open("db").find("a") == drawn("P".repeat(100))
 }
+
+// What a writer leaves if it's killed between naming its file and syncing the folder.
+fn seal_and_get_killed(name: Str, take entries: List<Entry>) {
+  entries.reverse()
+  sealed.write("db/pending", next: () => entries.pop())
+  io.rename("db/pending", "db/{name}", durable: false)
+}
+
+test "a power cut in the add after a killed one leaves no gap" {
+  add("db", [entry("a", "P")])
+  seal_and_get_killed("000002-000002.streaks", [entry("b", "P")])
+  Disk.power_loss_after = each(0..12)
+  add("db", [entry("c", "P")]) catch io.Error(_) {}
+  Disk.restart(each(0..20))
+  expect open("db").find("a") == drawn("P")
+}
+
+test "a power cut in the merge after a killed one loses nothing" {
+  add_overlapping_batches()
+  seal_and_get_killed("000001-000003.streaks", merged_batches())
+  Disk.power_loss_after = each(0..12)
+  compact("db", :everything) catch io.Error(_) {}
+  Disk.restart(each(0..20))
+  expect open("db").scan().list() == merged_batches()
+}

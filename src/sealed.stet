@@ -5,6 +5,8 @@
 //     footer = the index's size in 8 bytes, the index's CRC-32C, "STREAKS1"
 //
 // Numbers of a fixed width are little-endian. A reader holds the index and one block in memory.
+must only panic explicitly
+
 import crc
 import cursor
 import io

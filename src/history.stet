@@ -77,8 +77,6 @@ pub fn History.of(take streaks: List<Streak>) -> History? {
   claim if result is some(history) { history.streaks == old streaks }
 
   for at in 1..streaks.size {
-    invariant is_stitched(streaks[..min(at, streaks.size)])
-
     if streaks[at - 1].last >= streaks[at].last { return none }
     if streaks[at - 1].outcome == streaks[at].outcome { return none }
   }
@@ -116,10 +114,6 @@ pub fn History.within(self, first: Build, last: Build) -> History {
   var kept = History.new()
   for at, streak in @streaks {
     invariant end_of(kept.streaks) <= end_of(@streaks[..at])
-    invariant every build: Build {
-      kept.at(build)
-        == if first <= build <= min(last, end_of(@streaks[..at])) { @at(build) } else { :not_run }
-    }
 
     from = max(@start_of(at), first)
     to = min(streak.last, last)

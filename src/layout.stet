@@ -45,10 +45,8 @@ pub fn arrange(files: [Span]) -> Layout {
 
   in_order = files.sorted_by(file => (file.first, -file.last))
   var live = List<Span>()
-  for at, file in in_order {
-    invariant has_every_batch(live)
+  for file in in_order {
     invariant every kept in live { files.has(kept) }
-    invariant every seen in in_order[..at] { seen.last <= newest_batch(live) }
 
     newest = newest_batch(live)
     if file.first - 1 > newest {

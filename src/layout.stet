@@ -43,9 +43,16 @@ pub fn arrange(files: [Span]) -> Layout {
     every file in result.live { files.has(file) and not result.replaced.has(file) }
   }
 
+  // It only refuses a store in which a batch is really missing.
+  claim if fails MissingBatches(gap) {
+    (every file in files { not file.holds(gap.span.first) })
+      and any file in files { gap.span.first < file.first }
+  }
+
   in_order = files.sorted_by(file => (file.first, -file.last))
   var live = List<Span>()
-  for file in in_order {
+  for at, file in in_order {
+    invariant every seen in in_order[..at] { seen.last <= newest_batch(live) }
     invariant every kept in live { files.has(kept) }
 
     newest = newest_batch(live)

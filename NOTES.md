@@ -20,3 +20,17 @@
    One command's results are stored all together or not at all.
 6. A damaged file is reported, and never read as other results.
 7. The store grows with the changes of outcome, and not with the number of builds.
+
+## Other rules that a user would notice
+- A build is a whole number from 0 to 2^63 - 1. A number that no test ran on counts as untested.
+- One bad line refuses the whole batch. So does a last line with no newline, since half a name could
+  pass for another test's. Blank lines are ignored, and input with no results stores nothing.
+- Names are UTF-8, and are compared byte by byte. Control characters in them are printed as U+FFFD.
+- A result can't be taken back. A test that failed the last time it ran is failing until it passes.
+- If a test never passed before its failure, the start is given as "at or before" the first failure.
+- `flips` leaves out tests that never flip, and breaks ties by name. With `--from`, it doesn't
+  compare the first build with an earlier one.
+- `add` prints its line once the results are durable. If the merge after that fails, it exits with 3,
+  and the results are still stored.
+- A query that meets damage partway may have printed some lines before it exits with 3.
+- Other files in the store's folder are left alone.

@@ -110,13 +110,25 @@ pub fn rank(take tests: List<Ranked>, top: Int) -> List<Ranked> {
   require top >= 0
 
   claim result.size == min(top, (old tests).size)
-  claim every ranked in result { (old tests).has(ranked) }
-  claim every at in 1..result.size { result[at - 1].flips >= result[at].flips }
+  claim every later in 0..result.size {
+    every earlier in 0..later { not outranks(result[later], result[earlier]) }
+  }
+
+  // No test is made up, or shown more often than it was given.
+  claim every shown in result { (old tests).has(shown) }
+  claim every shown in result { result.count_of(shown) <= (old tests).count_of(shown) }
+
+  // None that's left out has a better right to a place than one that's shown.
   claim every other in old tests {
-    result.has(other) or every ranked in result { ranked.flips >= other.flips }
+    result.count_of(other) == (old tests).count_of(other)
+      or every shown in result { not outranks(other, shown) }
   }
 
   tests.sort_with((a, b) => a.flips > b.flips or (a.flips == b.flips and a.test < b.test))
   tests.truncate(top)
   tests
+}
+
+spec fn outranks(a: Ranked, b: Ranked) -> Bool {
+  if a.flips == b.flips { a.test < b.test } else { a.flips > b.flips }
 }

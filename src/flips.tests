@@ -50,3 +50,8 @@ test "the most flips come first, and a tie goes by name" {
   expect rank([b, c, a], 5) == [c, a, b]
   expect rank([b, c, a], 2) == [c, a]
 }
+
+test "a tie for the last place goes to the first name, byte by byte" {
+  tied = ["é", "b", "B", "ab", "a"].map(name => Ranked { test: name, flips: 3 })
+  expect rank(tied, 4).map(ranked => ranked.test) == ["B", "a", "ab", "b"]
+}

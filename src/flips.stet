@@ -1,4 +1,6 @@
 // Counts how often a test went from passing to failing or back, and ranks tests by that.
+part fewest_flips
+
 import ./history { Build, History, end_of }
 import ./outcome { Outcome }
 

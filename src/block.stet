@@ -198,6 +198,13 @@ proof fn number_size(number: u64) {
   leb128.reads_back(leb128.encoding(Int(number)), number)
 }
 
+// Entries have the same bytes, wherever they're cut into blocks.
+pub proof fn bytes_join(previous: Str, a: [Entry], b: [Entry]) {
+  claim bytes_of(previous, a + b) == bytes_of(previous, a) + bytes_of(last_name(previous, a), b)
+
+  if b.size > 0 { bytes_join(previous, a, b[..b.size - 1]) }
+}
+
 proof fn entries_start(previous: Str, entries: [Entry], count: Int) {
   require 0 <= count <= entries.size
 

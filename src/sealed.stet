@@ -7,6 +7,8 @@
 // Numbers of a fixed width are little-endian. A reader holds the index and one block in memory.
 must only panic explicitly
 
+part sealed_contents
+
 import crc
 import cursor
 import io
@@ -25,31 +27,76 @@ pub data Damaged { file: Text }
 // Seals what `next` returns, until that's none. The file appears whole and durable, or not at all.
 pub fn write<E>(path: Path, block_size: Size = full_block_size, next: fn() -> Entry? fails E) {
   io.save_with(path, add => {
-    var bytes = List<u8>(), index = List<u8>(), previous = ""
+    var encoder = Encoder.new(block_size)
     while next() is some(entry) {
-      if entry.test <= previous { panic("entries have to come in the order of their names") }
-      block.put_entry(edit bytes, previous, entry)
-      previous = entry.test
-      if bytes.size >= block_size {
-        add(bytes)
-        put_index_row(edit index, bytes, previous)
-        bytes.clear()
-      }
+      if encoder.add(entry) is some(full_block) { add(full_block) }
     }
 
-    if not bytes.is_empty() {
-      add(bytes)
-      put_index_row(edit index, bytes, previous)
-    }
-
-    add(concat([index, u64(index.size).le_bytes(), checksum_of(index).le_bytes(), magic]))
+    add(encoder.finish())
   })
 }
 
-fn put_index_row(edit index: List<u8>, bytes: [u8], last_test: Str) {
-  leb128.put(edit index, u64(bytes.size))
-  index.put_le32(checksum_of(bytes))
-  cursor.put_length_prefixed(edit index, last_test)
+// Turns entries into a file's bytes, a block at a time. `output` is all that it has returned.
+type Encoder {
+  block_size: Size,
+  pending: List<u8> = [],
+  index: List<u8> = [],
+  previous: Text = "",
+  contents: ProofOnly<Contents> = proof_only(Contents { entries: [], ends: [] }),
+  output: ProofOnly<List<u8>> = proof_only([]),
+}
+  claim @contents.is_well_formed()
+  claim @previous == block.last_name("", @contents.entries)
+  claim @output == @contents.bytes_before(@contents.ends.size)
+  claim @output + @pending == block.bytes_of("", @contents.entries)
+  claim @index == @contents.index_bytes(@contents.ends.size)
+
+fn Encoder.new(block_size: Size) -> Encoder {
+  claim result.contents.entries.is_empty() and result.output.is_empty()
+
+  Encoder { block_size }
+}
+
+// Returns the block, if the entry fills it.
+fn Encoder.add(edit self, entry: Entry) -> List<u8>? {
+  claim @contents.entries == old @contents.entries + [entry]
+  claim @output == old @output + (result else [])
+
+  if entry.test <= @previous { panic("entries have to come in the order of their names") }
+  block.put_entry(edit @pending, @previous, entry)
+  @previous = entry.test
+  @contents = proof_only(Contents { entries: @contents.entries + [entry], ends: @contents.ends })
+  proof index_is_kept(old @contents, @contents, @contents.ends.size)
+  if @pending.size >= @block_size { @end_block() } else { none }
+}
+
+fn Encoder.end_block(edit self) -> List<u8> {
+  claim @contents.is_complete() and @contents.entries == old @contents.entries
+  claim @output == old @output + result and @pending.is_empty()
+
+  spec done = @contents.start_of(@contents.ends.size)
+  proof block.bytes_join("", @contents.entries[..done], @contents.entries[done..])
+  if @pending.is_empty() { return [] }
+  leb128.put(edit @index, u64(@pending.size))
+  @index.put_le32(checksum_of(@pending))
+  cursor.put_length_prefixed(edit @index, @previous)
+  @contents = proof_only(@contents.with_block_ended())
+  @output = proof_only(@output + @pending)
+  proof index_is_kept(old @contents, @contents, old @contents.ends.size)
+  proof block_follows(@contents, old @contents.ends.size)
+  prove @contents.block_bytes(old @contents.ends.size) == @pending
+  prove @contents.name_before(@contents.ends.size) == @previous
+  prove @index == old @index + @contents.row_bytes(old @contents.ends.size)
+  replace(edit @pending, [])
+}
+
+// Returns the rest of the file.
+fn Encoder.finish(edit self) -> List<u8> {
+  claim @contents.is_complete() and @contents.entries == old @contents.entries
+  claim old @output + result == @contents.bytes()
+
+  last_block = @end_block()
+  concat([last_block, @index, u64(@index.size).le_bytes(), checksum_of(@index).le_bytes(), magic])
 }
 
 fn checksum_of(bytes: [u8]) -> u32 { crc.crc32c(0, bytes) }

@@ -1,0 +1,84 @@
+// What a sealed file holds, and the bytes that stand for that. Only claims and proofs use this.
+part of sealed
+
+// `ends` has, for each block, the number of entries up to its end.
+pub spec data Contents { entries: List<Entry>, ends: List<Int> }
+
+// The entries are in order, and no block is empty. Some may not be in a block yet.
+spec fn Contents.is_well_formed(self) -> Bool {
+  block.are_in_order("", @entries) and every j in 0..@ends.size {
+    0 < @ends[j] <= @entries.size and every i in 0..j { @ends[i] < @ends[j] }
+  }
+}
+
+spec fn Contents.is_complete(self) -> Bool {
+  @is_well_formed() and @start_of(@ends.size) == @entries.size
+}
+
+spec fn Contents.with_block_ended(self) -> Contents {
+  Contents { entries: @entries, ends: @ends + [@entries.size] }
+}
+
+// The number of entries before a block.
+spec fn Contents.start_of(self, at: Int) -> Int {
+  (@ends.get(at - 1) else 0).clamp(0, @entries.size)
+}
+
+spec fn Contents.name_before(self, at: Int) -> Str {
+  block.last_name("", @entries[..@start_of(at)])
+}
+
+spec fn Contents.entries_in(self, at: Int) -> [Entry] {
+  @entries[..@start_of(at + 1)][min(@start_of(at), @start_of(at + 1))..]
+}
+
+spec fn Contents.bytes_before(self, at: Int) -> List<u8> {
+  block.bytes_of("", @entries[..@start_of(at)])
+}
+
+spec fn Contents.block_bytes(self, at: Int) -> List<u8> {
+  block.bytes_of(@name_before(at), @entries_in(at))
+}
+
+spec fn Contents.row_bytes(self, at: Int) -> List<u8> {
+  last_test = @name_before(at + 1)
+  leb128.encoding(@block_bytes(at).size)
+    + checksum_bytes(@block_bytes(at))
+    + leb128.encoding(last_test.size)
+    + last_test.bytes
+}
+
+// The index's rows for the first `count` blocks.
+spec fn Contents.index_bytes(self, count: Int) -> List<u8> {
+  if count <= 0 { [] } else { @index_bytes(count - 1) + @row_bytes(count - 1) }
+}
+
+spec fn Contents.bytes(self) -> List<u8> {
+  index = @index_bytes(@ends.size)
+  block.bytes_of("", @entries) + index + footer_bytes(index)
+}
+
+spec fn footer_bytes(index: [u8]) -> List<u8> {
+  (u64.of(index.size) else 0).le_bytes()[..] + checksum_bytes(index) + magic.bytes
+}
+
+spec fn checksum_bytes(bytes: [u8]) -> List<u8> { crc.crc32c_of(0, bytes).le_bytes()[..] }
+
+// Adding entries and blocks doesn't change the rows of the earlier blocks.
+proof fn index_is_kept(before: Contents, after: Contents, count: Int) {
+  require before.is_well_formed(), count <= before.ends.size
+  require before.entries.is_prefix_of(after.entries), before.ends.is_prefix_of(after.ends)
+
+  claim after.index_bytes(count) == before.index_bytes(count)
+
+  if count > 0 { index_is_kept(before, after, count - 1) }
+}
+
+// A block's bytes come straight after those of the blocks before it.
+proof fn block_follows(contents: Contents, at: Int) {
+  require contents.is_well_formed(), 0 <= at < contents.ends.size
+
+  claim contents.bytes_before(at + 1) == contents.bytes_before(at) + contents.block_bytes(at)
+
+  block.bytes_join("", contents.entries[..contents.start_of(at)], contents.entries_in(at))
+}

@@ -9,7 +9,7 @@ import leb128
 import ./history { Build, Entry, History, Streak, end_of }
 import ./outcome { Outcome }
 
-pub type Malformed {}
+pub data Malformed {}
 
 // `previous` is the name of the entry before, even if that's in another block, or else "".
 pub fn put_entry(edit out: List<u8>, previous: Str, entry: Entry) {
@@ -126,6 +126,8 @@ fn common_prefix_size(a: [u8], b: [u8]) -> Size {
 
 // `previous` is the name before the first of the entries.
 pub spec fn bytes_of(previous: Str, entries: [Entry]) -> List<u8> {
+  claim result.size >= entries.size
+
   last = entries.last() else return []
   earlier = entries[..entries.size - 1]
   bytes_of(previous, earlier) + entry_bytes(last_name(previous, earlier), last)

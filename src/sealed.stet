@@ -112,39 +112,118 @@ pub type Reader {
 }
 
 pub fn open(path: Path) -> Reader {
+  claim never uses files except [files.read]
+  claim if succeeds { result.name() == path.display() }
+  claim every contents: Contents {
+    if holds(path.display(), contents) {
+      fails io.Error or (succeeds and result.is_at(contents, 0))
+    }
+  }
+
   file = io.open(path)
-  index = read_index(file) catch cursor.Error(_) { fail damage_in(file) }
+  index = read_index(file)
   Reader { file, index }
 }
 
 fn read_index(file: io.File) -> List<IndexRow> {
+  claim every contents: Contents {
+    if holds(file.name, contents) {
+      fails io.Error or (succeeds and contents.has_rows(result, contents.ends.size))
+    }
+  }
+
   footer_at = Size.of(file.size() - footer_size) else fail damage_in(file)
   footer_bytes = file.read_exact(footer_at, footer_size) else fail damage_in(file)
-  var footer = cursor.new(footer_bytes)
-  index_size = footer.le64()
-  checksum = footer.le32()
-  if footer.rest != magic.bytes or index_size > u64(footer_at) { fail damage_in(file) }
+  (index_size, checksum) = parse_footer(footer_bytes) else fail damage_in(file)
+  if index_size > u64(footer_at) { fail damage_in(file) }
 
   index_at = footer_at - Int(index_size)
   bytes = read_checked(file, index_at, Int(index_size), checksum)
-  var input = cursor.new(bytes), index = List<IndexRow>(), offset = 0
-  while not input.is_at_end() {
-    size = input.varint_size()
-    if size > index_at - offset { fail damage_in(file) }
-    block_checksum = input.le32()
-    last_test = input.length_prefixed().utf8() else fail damage_in(file)
-    index.push(IndexRow { offset, size, checksum: block_checksum, last_test })
-    offset += size
+  parse_index(bytes, index_at) else fail damage_in(file)
+}
+
+// Returns the index's size and its checksum.
+fn parse_footer(footer: [u8]) -> (u64, u32)? {
+  claim every index: List<u8> {
+    if footer == footer_bytes(index) { result == (u64(index.size), checksum_of(index)) }
   }
 
-  if offset != index_at { fail damage_in(file) }
-  index
+  if footer.slice(12, footer_size) != magic.bytes { return none }
+  (try footer.le64(0), try footer.le32(8))
+}
+
+// Returns none unless the blocks fill the file up to `index_at`.
+fn parse_index(bytes: [u8], index_at: Size) -> List<IndexRow>? {
+  claim every contents: Contents {
+    if contents.has_index(bytes, index_at) {
+      result is some(rows) and contents.has_rows(rows, contents.ends.size)
+    }
+  }
+
+  var input = cursor.new(bytes), index = List<IndexRow>(), offset = 0
+  while not input.is_at_end() {
+    invariant 0 <= offset <= index_at
+    invariant every contents: Contents {
+      if contents.has_index(bytes, index_at) {
+        index.size <= contents.ends.size
+          and contents.has_rows(index, index.size)
+          and offset == contents.bytes_before(index.size).size
+          and bytes == contents.index_bytes(index.size) + input.rest
+      }
+    }
+
+    prove every contents: Contents {
+      if contents.has_index(bytes, index_at) {
+        index.size < contents.ends.size
+          and input.rest.starts_with(contents.row_bytes(index.size))
+          and offset + contents.block_bytes(index.size).size
+            == contents.bytes_before(index.size + 1).size
+          and contents.bytes_before(index.size + 1).size <= index_at
+      }
+    } by {
+      index_starts(contents, index.size + 1, contents.ends.size)
+      block_is_in_file(contents, index.size)
+    }
+
+    row = read_row(edit input, offset) catch _ { return none }
+    if row.size > index_at - offset { return none }
+    offset += row.size
+    index.push(row)
+  }
+
+  if offset == index_at { index } else { none }
+}
+
+fn read_row(edit input: cursor.Cursor, offset: Size) -> IndexRow {
+  claim if succeeds { result.offset == offset }
+  claim every bytes: List<u8> {
+    every last_test: Text {
+      if (old input.rest).starts_with(row_for(bytes, last_test)) {
+        succeeds
+          and result
+            == IndexRow { offset, size: bytes.size, checksum: checksum_of(bytes), last_test }
+          and old input.rest == row_for(bytes, last_test) + input.rest
+      }
+    }
+  }
+
+  size = input.varint_size()
+  checksum = input.le32()
+  last_test = input.length_prefixed().utf8() else fail block.Malformed {}
+  IndexRow { offset, size, checksum, last_test }
 }
 
 pub fn Reader.size(self) -> Size { @file.size() }
 
 // Reads only the block that could have the test.
 pub fn Reader.find(self, test: Str) -> History? {
+  claim never uses files except [files.read]
+  claim every contents: Contents {
+    if @is_for(contents) and holds(@name(), contents) {
+      fails io.Error or (succeeds and result == contents.history_of(test))
+    }
+  }
+
   at = @index.partition_point(row => row.last_test < test)
   if at == @index.size { return none }
   entries = @read_block(at)
@@ -152,6 +231,18 @@ pub fn Reader.find(self, test: Str) -> History? {
 }
 
 pub fn Reader.next(edit self) -> Entry? {
+  claim never uses files except [files.read]
+  claim @name() == (old self).name()
+  claim every contents: Contents {
+    if (old self).is_for(contents) and holds(@name(), contents) {
+      spec position = (old self).position_in(contents)
+      fails io.Error
+        or (succeeds
+          and result == contents.entries.get(position)
+          and @is_at(contents, position + Int(result is not none)))
+    }
+  }
+
   if @unread.is_empty() and @next_block < @index.size {
     @unread = @read_block(@next_block)
     @unread.reverse()
@@ -164,15 +255,58 @@ pub fn Reader.next(edit self) -> Entry? {
 fn Reader.read_block(self, at: Size) -> List<Entry> {
   require at < @index.size
 
+  claim every contents: Contents {
+    if @is_for(contents) and holds(@name(), contents) {
+      fails io.Error or (succeeds and result == contents.entries_in(at))
+    }
+  }
+
+  prove every contents: Contents {
+    if @is_for(contents) {
+      appears_at(contents.bytes(), contents.block_bytes(at), @index[at].offset)
+    }
+  } by {
+    block_is_in_file(contents, at)
+  }
+
   row = @index[at]
   previous: Str = if at > 0 { @index[at - 1].last_test } else { "" }
   bytes = read_checked(@file, row.offset, row.size, row.checksum)
-  entries = block.read_entries(bytes, previous) catch _ { fail damage_in(@file) }
-  if entries.last()?.test != row.last_test { fail damage_in(@file) }
-  entries
+  prove every contents: Contents {
+    if @is_for(contents) and holds(@name(), contents) {
+      contents.has_block(at, bytes, previous, row.last_test)
+    }
+  }
+
+  parse_block(bytes, previous, row.last_test) else fail damage_in(@file)
+}
+
+// Returns none unless the names come after `previous`, and end with `last_test`.
+fn parse_block(bytes: [u8], previous: Str, last_test: Str) -> List<Entry>? {
+  claim every contents: Contents {
+    every at in 0..contents.ends.size {
+      if contents.has_block(at, bytes, previous, last_test) {
+        result is some(entries) and entries == contents.entries_in(at)
+      }
+    }
+  }
+
+  prove every contents: Contents {
+    every at in 0..contents.ends.size {
+      if contents.has_block(at, bytes, previous, last_test) {
+        block.are_in_order(previous, contents.entries_in(at))
+          and contents.entries_in(at).size <= bytes.size
+      }
+    }
+  }
+
+  entries = block.read_entries(bytes, previous) catch _ { return none }
+  if entries.last()?.test == last_test { entries } else { none }
 }
 
 fn read_checked(file: io.File, offset: Int, size: Int, checksum: u32) -> List<u8> {
+  claim if succeeds { checksum_of(result) == checksum }
+
   bytes = file.read_exact(offset, size) else fail damage_in(file)
   if checksum_of(bytes) != checksum { fail damage_in(file) }
   bytes

@@ -2,11 +2,14 @@
 // a test's history is the merge of them all.
 //
 // Writers take turns by a lock on the folder. A reader holds it just while it opens the files.
+part store_contents
+
 import file_changes
 import io
-import ./history { Entry, History, merge }
+import ./history { Build, Entry, History, merge }
 import ./layout { Layout, Span }
-import ./sealed
+import ./outcome { Outcome, combine }
+import ./sealed { Contents }
 
 pub type NoResults {}
 
@@ -73,46 +76,164 @@ pub fn open(folder: Path) -> Snapshot {
 }
 
 fn open_files(folder: Path, spans: [Span]) -> Snapshot {
-  Snapshot { readers: spans.map(span => sealed.open(path_of(folder, span))) }
+  claim never uses files except [files.read]
+  claim if succeeds { are_named(result.readers, folder, spans) }
+  claim every files: List<Contents> {
+    if are_saved(files, folder, spans) {
+      fails io.Error or (succeeds and are_at_start(result.readers, files))
+    }
+  }
+
+  var readers = List<sealed.Reader>()
+  for at, span in spans {
+    invariant are_named(readers, folder, spans[..at])
+    invariant every files: List<Contents> {
+      if are_saved(files, folder, spans) { are_at_start(readers, files[..at]) }
+    }
+
+    readers.push(sealed.open(path_of(folder, span)))
+  }
+
+  Snapshot { readers }
 }
 
 // Returns none if no result was ever added for the test.
 pub fn Snapshot.find(self, test: Str) -> History? {
+  claim never uses files except [files.read]
+  claim every files: List<Contents> {
+    if are_for(@readers, files) and are_intact(@readers, files) {
+      fails io.Error or (succeeds and is_whole_history(result, files, test))
+    }
+  }
+
   var found: History? = none
-  for reader in @readers { include(edit found, reader.find(test) else continue) }
+  for at, reader in @readers {
+    invariant every files: List<Contents> {
+      if are_for(@readers, files) and are_intact(@readers, files) {
+        is_whole_history(found, files[..at], test)
+      }
+    }
+
+    include(edit found, reader.find(test) else continue)
+  }
+
   found
 }
 
 fn include(edit merged: History?, take part: History) {
+  claim merged is not none
+  claim every build: Build {
+    outcome_in(merged, build) == combine(outcome_in(old merged, build), (old part).at(build))
+  }
+
   merged = if merged is some(so_far) { merge(so_far, part) } else { part }
 }
 
 // Gives each test's whole history, in the order of their names. `heads` has the entry that each
 // reader is at.
 pub type Scan { readers: List<sealed.Reader>, heads: List<Entry?> }
+  claim @heads.size == @readers.size
 
 pub fn Snapshot.scan(take self) -> Scan {
+  claim never uses files except [files.read]
+  claim if succeeds { have_same_names(result.readers, old @readers) }
+  claim every files: List<Contents> {
+    if are_at_start(old @readers, files) and are_intact(old @readers, files) {
+      fails io.Error or (succeeds and result.is_after(files, ""))
+    }
+  }
+
   var readers = take @readers, heads = List<Entry?>()
-  for edit reader in readers { heads.push(reader.next()) }
+  for at in 0..readers.size {
+    invariant heads.size == at and have_same_names(readers, old @readers)
+    invariant every files: List<Contents> {
+      if are_at_start(old @readers, files) and are_intact(old @readers, files) {
+        every i in 0..files.size {
+          if i < at {
+            is_head_after(heads[i], readers[i], files[i], "")
+          } else {
+            readers[i].is_at(files[i], 0)
+          }
+        }
+      }
+    }
+
+    heads.push(readers[at].next())
+  }
+
   Scan { readers, heads }
 }
 
 pub Scan is Iterator {
   fn next(edit self) -> Entry? fails io.Error | sealed.Damaged {
+    claim never uses files except [files.read]
+    claim have_same_names(@readers, old @readers)
+    claim every files: List<Contents> {
+      every done: Text {
+        if (old self).is_after(files, done) and are_intact(old @readers, files) {
+          fails io.Error
+            or (succeeds
+              and is_next_entry(result, files, done)
+              and @is_after(files, if result is some(entry) { entry.test } else { done }))
+        }
+      }
+    }
+
     test: Text = try @first_test()
+    prove every files: List<Contents> {
+      every done: Text {
+        if @is_after(files, done) {
+          done < test
+            and @is_from(files, test)
+            and none_between(files, done, test)
+            and any file in files { file.history_of(test) is not none }
+        }
+      }
+    }
+
     var merged: History? = none
     for at in 0..@heads.size {
-      if @heads[at]?.test != test { continue }
-      if replace(edit @heads[at], @readers[at].next()) is some(head) {
-        include(edit merged, head.history)
+      invariant @heads.size == @readers.size and have_same_names(@readers, old @readers)
+      invariant every files: List<Contents> {
+        if (old self).is_from(files, test) and are_intact(old @readers, files) {
+          is_whole_history(merged, files[..at], test)
+            and (every i in 0..at { is_head_after(@heads[i], @readers[i], files[i], test) })
+            and every i in at..files.size { is_head_from(@heads[i], @readers[i], files[i], test) }
+        }
       }
+
+      include(edit merged, take_test(edit @heads[at], edit @readers[at], test) else continue)
     }
 
     Entry { test, history: merged else panic("the name came from one of the heads") }
   }
 }
 
+// Moves a reader past `test`, and returns its history if the file has one.
+fn take_test(edit head: Entry?, edit reader: sealed.Reader, test: Str) -> History? {
+  claim reader.name() == (old reader).name()
+  claim every file: Contents {
+    if is_head_from(old head, old reader, file, test) and sealed.holds(reader.name(), file) {
+      fails io.Error
+        or (succeeds
+          and result == file.history_of(test)
+          and is_head_after(head, reader, file, test))
+    }
+  }
+
+  if head?.test != test { return none }
+  (try replace(edit head, reader.next())).history
+}
+
 fn Scan.first_test(self) -> Str? {
+  claim if result is some(test) {
+    any head in @heads { head?.test == test }
+  }
+
+  claim every head in @heads {
+    if head is some(entry) { result is some(test) and test <= entry.test }
+  }
+
   var first: Str? = none
   for head in @heads {
     entry = head else continue

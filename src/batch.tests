@@ -29,3 +29,20 @@ test "a line that isn't a result is refused" {
   var batch = Batch.new()
   expect batch.add_line(concat(["1 passed ", [0xff], "\n"])) fails :not_utf8
 }
+
+type Blanks = List<Bool> where it.size > 0
+
+fn spelled(blanks: Blanks) -> Text {
+  blanks.map(is_tab => if is_tab { "\t" } else { " " }).join("")
+}
+
+test "any result reads as it was written" (
+  run: Run,
+  middle: Text,
+  first_gap: Blanks,
+  second_gap: Blanks,
+) {
+  test = "<{middle.replace("\n", " ")}>"
+  line = "{run.build}{spelled(first_gap)}{run.outcome.word}{spelled(second_gap)}{test}\n"
+  expect parse_line(line) == ResultLine { test, run }
+}

@@ -19,6 +19,9 @@ pub fn Span.of_file(name: Str) -> Span? {
   if span.file_name() == name { span } else { none }
 }
 
+// No file that the store writes is taken for someone else's, or for other batches.
+pub proof fn names_read_back(span: Span) { claim Span.of_file(span.file_name()) == span }
+
 // `live` is oldest first. `replaced` has the files whose batches are all in live ones too.
 pub data Layout { live: List<Span>, replaced: List<Span> }
 
@@ -32,13 +35,21 @@ spec fn has_every_batch(live: [Span]) -> Bool {
   }
 }
 
+// Each file starts and ends later than the one before it, and there's no gap between them.
+pub spec fn is_unbroken(files: [Span]) -> Bool {
+  every at in 1..files.size {
+    files[at - 1].first < files[at].first <= files[at - 1].last + 1
+      and files[at - 1].last < files[at].last
+  }
+}
+
 pub fn arrange(files: [Span]) -> Layout {
   // No batch up to the newest is left out, so the replaced files can go.
   claim if succeeds {
     every file in files { file.last <= newest_batch(result.live) }
   }
 
-  claim if succeeds { has_every_batch(result.live) }
+  claim if succeeds { has_every_batch(result.live) and is_unbroken(result.live) }
   claim if succeeds {
     every file in result.live { files.has(file) and not result.replaced.has(file) }
   }
@@ -54,6 +65,7 @@ pub fn arrange(files: [Span]) -> Layout {
   for at, file in in_order {
     invariant every seen in in_order[..at] { seen.last <= newest_batch(live) }
     invariant every kept in live { files.has(kept) }
+    invariant is_unbroken(live) and every kept in live { in_order[..at].has(kept) }
 
     newest = newest_batch(live)
     if file.first - 1 > newest {
@@ -64,6 +76,34 @@ pub fn arrange(files: [Span]) -> Layout {
   }
 
   Layout { replaced: files.filter(file => not live.has(file)), live }
+}
+
+// The span that a merge of these files is named for.
+pub fn merged_span(files: [Span]) -> Span {
+  require not files.is_empty()
+  proved require is_unbroken(files)
+
+  // If it had a batch that they don't, that batch's own file would be removed without being merged.
+  claim every batch: Int {
+    result.holds(batch) == any file in files { file.holds(batch) }
+  }
+
+  proof ends_enclose(files)
+  Span { first: files[0].first, last: newest_batch(files) }
+}
+
+proof fn ends_enclose(files: [Span]) {
+  require files.size > 0, is_unbroken(files)
+
+  claim every file in files {
+    files[0].first <= file.first and file.last <= files[files.size - 1].last
+  }
+
+  claim every batch in files[0].first..=files[files.size - 1].last {
+    any file in files { file.holds(batch) }
+  }
+
+  if files.size > 1 { ends_enclose(files[..files.size - 1]) }
 }
 
 // A query reads every live file, so merges keep them to this many.

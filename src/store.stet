@@ -36,9 +36,8 @@ pub fn compact(folder: Path, extent: Extent) {
   }
 
   if chosen.size > 1 {
-    merged = Span { first: chosen[0].first, last: layout.newest_batch(chosen) }
     var entries = open_files(folder, chosen).scan()
-    sealed.write(path_of(folder, merged), next: () => entries.next())
+    sealed.write(path_of(folder, layout.merged_span(chosen)), next: () => entries.next())
   }
 
   for span in read_layout(folder).replaced { io.remove(path_of(folder, span), durable: false) }

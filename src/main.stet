@@ -43,6 +43,9 @@ Flips is cli.Cli { top as "--top N", from as "--from BUILD", to as "--to BUILD" 
 // The input or the question was at fault, and nothing was changed.
 data Refused { message: Text }
 
+// A query, or a command that's added later, can't change a file in any other way.
+claim never uses files except [files.read, io.lock, store.add, store.compact]
+
 fn run(folder: Path, command: Command) {
   match command {
     :add(files) => add_results(folder, files)
@@ -57,6 +60,15 @@ fn run(folder: Path, command: Command) {
 
 // All of the input is read first, so that a slow or bad one holds no lock and stores nothing.
 fn add_results(folder: Path, files: [cli.File]) {
+  // The results are stored together, and not at all if a line was refused.
+  claim store.add.calls.size <= 1
+  claim before store.add(_, _) { Batch.add_line never failed }
+
+  // They're only reported as added once they're stored.
+  claim before print_text(_) {
+    last Batch.entries returned entries and (entries.is_empty() or store.add(folder, _) returned _)
+  }
+
   var results = Batch.new()
   {
     if files.is_empty() { read_results(io.stdin(), edit results) }

@@ -26,6 +26,9 @@ pub data Damaged { file: Text }
 
 // Seals what `next` returns, until that's none. The file appears whole and durable, or not at all.
 pub fn write<E>(path: Path, block_size: Size = full_block_size, next: fn() -> Entry? fails E) {
+  claim before io.save_with(to, durable, _) { to == path and durable }
+  claim if succeeds { io.save_with returned _ }
+
   io.save_with(path, add => {
     var encoder = Encoder.new(block_size)
     while next() is some(entry) {

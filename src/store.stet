@@ -15,6 +15,18 @@ pub type NoResults {}
 
 // Seals entries, which are in the order of their tests' names, as the next batch.
 pub fn add(folder: Path, take entries: List<Entry>) {
+  claim never uses files except [files.read, io.make_folders, io.lock, io.sync, sealed.write]
+  claim if succeeds { sealed.write returned _ }
+  claim before read_layout(_) { has_settled(folder) }
+
+  // It never saves over an earlier batch.
+  claim before sealed.write(path, _, _) {
+    last read_layout(folder) returned found and any span: Span {
+      span.first == span.last == layout.newest_batch(found.live) + 1
+        and path == path_of(folder, span)
+    }
+  }
+
   io.make_folders(folder)
   _lock = io.lock("{folder}/")
   batch = layout.newest_batch(settled_layout(folder).live) + 1
@@ -27,6 +39,31 @@ pub type Extent = if_due | everything
 // Merges the newest files into one. Its name marks them as replaced the moment that it appears,
 // so it's safe to stop at any point, and the next merge tidies up.
 pub fn compact(folder: Path, extent: Extent) {
+  claim never uses files except [
+    files.read,
+    io.lock,
+    io.sync,
+    sealed.write,
+    io.remove,
+    file_changes.remove_temps,
+  ]
+  claim before read_layout(_) { has_settled(folder) }
+
+  // The new file is named for the files that were opened for it.
+  claim before sealed.write(path, _, _) {
+    last open_files(folder, spans) returned _
+      and not spans.is_empty()
+      and layout.is_unbroken(spans)
+      and path == path_of(folder, layout.merged_span(spans))
+  }
+
+  // It only removes a file that others have replaced, and none if the merge failed.
+  claim before io.remove(path, _) {
+    sealed.write never failed
+      and last read_layout(folder) returned found
+      and any span in found.replaced { path == path_of(folder, span) }
+  }
+
   _lock = lock_existing(folder, shared: false)
   live = settled_layout(folder).live
   if live.is_empty() { fail NoResults {} }
@@ -56,6 +93,10 @@ fn lock_existing(folder: Path, shared: Bool) -> io.Lock {
 fn settled_layout(folder: Path) -> Layout {
   io.sync(folder)
   read_layout(folder)
+}
+
+spec fn has_settled(folder: Path) -> Bool {
+  io.lock(shared: false) returned _ and io.sync(folder) returned _
 }
 
 fn read_layout(folder: Path) -> Layout {

@@ -65,6 +65,17 @@ test "tests are ranked by their flips, in all builds or in some" with scenarios 
   })
 }
 
+test "ten tests are ranked unless --top says otherwise" with scenarios {
+  with_tool(() => {
+    names = "a b c d e f g h i j k".words().list()
+    _ = printed("db add", names.map(name => "1 passed {name}\n2 failed {name}\n").join(""))
+    lines = names.map(name => "1 {name}\n")
+    expect printed("db flips") == lines[..10].join("")
+    expect printed("db flips --top 11") == lines.join("")
+    expect run_command("db flips --top 0").exit_code == 2
+  })
+}
+
 test "a merge changes the files, and not the streaks" with scenarios {
   with_tool(() => {
     expect run_command("db merge") == complaint(1, "no results are stored in \"db\"")

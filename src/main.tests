@@ -1,6 +1,6 @@
 // These tests run the real main on a simulated machine.
 import server/scenarios {
-  CommandResult, check_all_or_nothing, check_concurrent, run_command, write_file,
+  CommandResult, check_all_or_nothing, check_concurrent, read_file_bytes, run_command, write_file,
 }
 
 const nightly = "1 passed a\n2 passed a\n5 failed a\n1 passed b\n2 skipped b\n"
@@ -129,6 +129,33 @@ test "a damaged or missing file is reported" with scenarios {
   })
 }
 
+// The long name fills a block, so that a and b are in different ones.
+fn two_blocks() -> Text { "1 passed a\n1 passed a{"x".repeat(16 << 10)}\n4 failed b\n" }
+
+test "damage in a later block stops each command that needs it, and loses no file" with scenarios {
+  with_tool(() => {
+    _ = printed("db add", two_blocks())
+    _ = printed("db add nightly")
+    commands = ["db history b", "db began b", "db build 4", "db began", "db flips", "db check"]
+    answers = commands.map(command => printed(command))
+
+    whole = read_file_bytes("db/000001-000001.streaks") else panic("it was just added")
+    var damaged = copy whole
+    damaged[whole.find('b') else panic("the second block starts with b")] = 'c'
+    write_file("db/000001-000001.streaks", damaged)
+    for at, command in commands[..] + ["db merge"] {
+      outcome = run_command(command)
+      expect outcome.exit_code == 3
+      expect outcome.stderr == "streaks: \"db/000001-000001.streaks\" is damaged\n"
+      expect (answers.get(at) else "").starts_with(outcome.stdout)
+    }
+
+    expect printed("db history a") == "1-2 passed\n3-4 not-run\n5 failed\n"
+    write_file("db/000001-000001.streaks", whole)
+    expect commands.map(command => printed(command)) == answers
+  })
+}
+
 const reads: List<Text> = ["db history a", "db history b", "db history c"]
 
 test "whatever fails, a store's first batch is added whole or not at all" with scenarios {
@@ -151,6 +178,37 @@ test "whatever fails, a batch that sets off a merge loses nothing" with scenario
   with_tool(() => {
     add_eight_batches()
     check_all_or_nothing("db add late rerun", reads: reads)
+  })
+}
+
+test "a batch is kept if the merge that it sets off fails" with scenarios {
+  with_tool(() => {
+    add_eight_batches()
+    whole = read_file_bytes("db/000008-000008.streaks") else panic("it was just added")
+    write_file("db/000008-000008.streaks", whole[1..])
+    expect run_command("db add", "9 failed a\n") == CommandResult {
+      ..complaint(3, "\"db/000008-000008.streaks\" is damaged"),
+      stdout: "added 1 result of 1 test\n",
+    }
+
+    write_file("db/000008-000008.streaks", whole)
+    expect printed("db history a") == "1-8 passed\n9 failed\n"
+  })
+}
+
+test "whatever fails, a merge that spares an old file loses nothing" with scenarios {
+  with_tool(() => {
+    _ = printed("db add", two_blocks())
+    for build in 2..=8 { _ = printed("db add", "{build} passed a\n") }
+    check_all_or_nothing("db add late rerun", reads: reads)
+  })
+}
+
+test "whatever fails, a merge of several blocks loses nothing" with scenarios {
+  with_tool(() => {
+    _ = printed("db add", two_blocks())
+    _ = printed("db add late")
+    check_all_or_nothing("db merge", reads: reads + ["db check"])
   })
 }
 

@@ -60,6 +60,34 @@ test "a flip of any bit is reported" {
   }
 }
 
+test "a flip of any bit never makes a lookup wrong, or hides a test" {
+  seal(sample(), 20)
+  whole = io.read("file")
+  for bit in 0..whole.size * 8 {
+    var bytes = copy whole, refusals = 0
+    bytes[bit / 8] ^= u8(1 << (bit % 8))
+    Fs.files["file"] = bytes
+    for entry in sample() {
+      found = open("file").find(entry.test) catch Damaged(_) {
+        refusals += 1
+        continue
+      }
+
+      expect found == entry.history
+    }
+
+    expect refusals > 0
+  }
+}
+
+test "two whole blocks that have changed places are reported" {
+  seal([Entry { test: "a", history: drawn("P") }, Entry { test: "b", history: drawn("F") }], 1)
+  whole = io.read("file")
+  Fs.files["file"] = whole[6..12] + whole[..6] + whole[12..]
+  expect read_all() fails Damaged { file: "file" }
+  expect open("file").find(each("a", "b")) fails Damaged { file: "file" }
+}
+
 test "a file that has lost its start or its end is reported" {
   seal(sample(), 20)
   whole = io.read("file")

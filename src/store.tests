@@ -1,4 +1,6 @@
+import sim
 import system { FakeDisk }
+import tasks
 import ./samples { drawn }
 
 with Fs, Disk, FileInfo, FileControl = FakeDisk.new()
@@ -41,6 +43,28 @@ test "a merge leaves one file with the same histories, and spares other people's
   compact("db", :everything)
   expect io.list_names("db") == ["000001-000003.streaks", "notes.txt"]
   expect open("db").scan().list() == merged_batches()
+}
+
+test "a merge that's due leaves a large old file as it is" {
+  add("db", [entry("a", "PF".repeat(200))])
+  for build in 400..408 { add("db", [entry("a", ".".repeat(build) + "s")]) }
+  compact("db", :if_due)
+  expect io.list_names("db") == ["000001-000001.streaks", "000002-000009.streaks"]
+  expect open("db").find("a") == drawn("PF".repeat(200) + "s".repeat(8))
+}
+
+test "writers that add and merge at the same time each see their own results, and lose none" {
+  names = ["a", "b", "c"]
+  simulate(only: [], () => {
+    _ = tasks.map(names, name => {
+      add("db", [entry(name, "P")])
+      compact("db", :everything)
+      add("db", [entry(name, ".F")])
+      expect open("db").find(name) == drawn("PF")
+    })
+  })
+
+  expect open("db").scan().list() == names.map(name => entry(name, "PF"))
 }
 
 test "a snapshot outlives a merge of its files" {

@@ -43,7 +43,6 @@ pub fn read_entries(block: [u8], previous: Str) -> List<Entry> {
 
   var input = cursor.new(block), entries = List<Entry>()
   while not input.is_at_end() {
-    invariant are_in_order(previous, entries)
     invariant every written: List<Entry> {
       if are_in_order(previous, written) and block == bytes_of(previous, written) {
         entries.is_prefix_of(written) and block == bytes_of(previous, entries) + input.rest
@@ -179,8 +178,6 @@ pub proof fn size_goes_by_streaks(previous: Str, entry: Entry) {
   claim entry_bytes(previous, entry).size <= entry.test.size + 30 + 11 * entry.history.streaks.size
 
   number_size(u64(shared_size(previous, entry.test)))
-  number_size(u64(entry.test.size - shared_size(previous, entry.test)))
-  number_size(u64(entry.history.streaks.size))
   streaks_size(entry.history.streaks)
 }
 
@@ -194,11 +191,7 @@ proof fn streaks_size(streaks: [Streak]) {
   }
 }
 
-proof fn number_size(number: u64) {
-  claim leb128.encoding(Int(number)).size <= leb128.max_size
-
-  leb128.reads_back(leb128.encoding(Int(number)), number)
-}
+proof fn number_size(number: u64) { claim leb128.encoding(Int(number)).size <= leb128.max_size }
 
 // Entries have the same bytes, wherever they're cut into blocks.
 pub proof fn bytes_join(previous: Str, a: [Entry], b: [Entry]) {

@@ -55,7 +55,6 @@ proof fn flips_are_needed(history: History, builds: [List<Bool>]) {
   if builds.last() is some(latest) {
     spec earlier = builds[..builds.size - 1]
     flips_are_needed(history, earlier)
-    prove runs == all_runs(earlier) + latest
     changes_across(all_runs(earlier), latest)
     changes_within(latest)
   }
@@ -108,11 +107,7 @@ proof fn flips_are_enough(history: History, last: Int, ends_with_pass: Bool) {
 
   if last >= 0 {
     spec before = ends_before(history, last, ends_with_pass)
-    spec earlier = all_runs(simplest(history, last - 1, before))
-    spec latest = simplest_runs(history.at(last), ends_with_pass)
     flips_are_enough(history, last - 1, before)
-    prove runs == earlier + latest
-    changes_across(earlier, latest)
   }
 }
 

@@ -137,21 +137,35 @@ fn read_index(file: io.File) -> List<IndexRow> {
 
   footer_at = Size.of(file.size() - footer_size) else fail damage_in(file)
   footer_bytes = file.read_exact(footer_at, footer_size) else fail damage_in(file)
+
+  // An intact file gives just the footer that was written.
+  prove every contents: Contents {
+    if holds(file.name, contents) {
+      footer_bytes == footer_for(contents.index_bytes(contents.ends.size))
+    }
+  }
+
   (index_size, checksum) = parse_footer(footer_bytes) else fail damage_in(file)
   if index_size > u64(footer_at) { fail damage_in(file) }
 
   index_at = footer_at - Int(index_size)
   bytes = read_checked(file, index_at, Int(index_size), checksum)
+
+  // And that leads to its index.
+  prove every contents: Contents {
+    if holds(file.name, contents) { contents.has_index(bytes, index_at) }
+  }
+
   parse_index(bytes, index_at) else fail damage_in(file)
 }
 
 // Returns the index's size and its checksum.
 fn parse_footer(footer: [u8]) -> (u64, u32)? {
   claim every index: List<u8> {
-    if footer == footer_bytes(index) { result == (u64(index.size), checksum_of(index)) }
+    if footer == footer_for(index) { result == (u64(index.size), checksum_of(index)) }
   }
 
-  if footer.slice(12, footer_size) != magic.bytes { return none }
+  if not footer.ends_with(magic) { return none }
   (try footer.le64(0), try footer.le32(8))
 }
 
@@ -192,6 +206,13 @@ fn parse_index(bytes: [u8], index_at: Size) -> List<IndexRow>? {
     if row.size > index_at - offset { return none }
     offset += row.size
     index.push(row)
+  }
+
+  // Every row takes some bytes, so none is left when they run out.
+  prove every contents: Contents {
+    if contents.has_index(bytes, index_at) { index.size == contents.ends.size }
+  } by {
+    index_starts(contents, min(index.size + 1, contents.ends.size), contents.ends.size)
   }
 
   if offset == index_at { index } else { none }
@@ -275,6 +296,8 @@ fn Reader.read_block(self, at: Size) -> List<Entry> {
   row = @index[at]
   previous: Str = if at > 0 { @index[at - 1].last_test } else { "" }
   bytes = read_checked(@file, row.offset, row.size, row.checksum)
+
+  // An intact file gives just the block that was written there.
   prove every contents: Contents {
     if @is_for(contents) and holds(@name(), contents) {
       contents.has_block(at, bytes, previous, row.last_test)

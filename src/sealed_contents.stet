@@ -58,10 +58,10 @@ spec fn Contents.index_bytes(self, count: Int) -> List<u8> {
 
 spec fn Contents.bytes(self) -> List<u8> {
   index = @index_bytes(@ends.size)
-  block.bytes_of("", @entries) + index + footer_bytes(index)
+  block.bytes_of("", @entries) + index + footer_for(index)
 }
 
-spec fn footer_bytes(index: [u8]) -> List<u8> {
+spec fn footer_for(index: [u8]) -> List<u8> {
   (u64.of(index.size) else 0).le_bytes()[..] + checksum_bytes(index) + magic.bytes
 }
 

@@ -126,7 +126,6 @@ fn open_files(folder: Path, spans: [Span]) -> Snapshot {
 
   var readers = List<sealed.Reader>()
   for at, span in spans {
-    invariant are_named(readers, folder, spans[..at])
     invariant every files: List<Contents> {
       if are_saved(files, folder, spans) { are_at_start(readers, files[..at]) }
     }

@@ -69,7 +69,6 @@ pub proof fn merging_changes_no_outcome(
     == outcome_across(spared + chosen, test, build)
 
   scan_has_test(merged, chosen, test, merged.entries.size)
-  files_keep_every_report(chosen, test, build)
   outcomes_join(spared, chosen, test, build)
 }
 
@@ -93,9 +92,6 @@ proof fn scan_has_test(merged: Contents, files: [Contents], test: Str, at: Int) 
   } else if merged.history_of(test) is none {
     prove is_next_entry(merged.entries.get(at), files, name_before(merged.entries, at))
     prove every file in files { file.history_of(test) is none }
-    prove every build: Build { outcome_across(files, test, build) == :not_run } by {
-      files_keep_every_report(files, test, build)
-    }
   }
 }
 

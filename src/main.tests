@@ -76,6 +76,16 @@ test "ten tests are ranked unless --top says otherwise" with scenarios {
   })
 }
 
+test "a query with no last build goes up to the largest" with scenarios {
+  with_tool(() => {
+    last = Int.max_value()
+    _ = printed("db add", "0 passed a\n{last} failed a\n")
+    expect printed("db flips") == "1 a\n"
+    expect printed(each("db began", "db began a"))
+      == "began in builds 1-{last}, last seen at {last}: a\n"
+  })
+}
+
 test "a merge changes the files, and not the streaks" with scenarios {
   with_tool(() => {
     expect run_command("db merge") == complaint(1, "no results are stored in \"db\"")

@@ -49,6 +49,19 @@ test "every test is read in order and found by name, whatever the size of a bloc
   }
 }
 
+test "an entry that's far larger than a block reads back, and damage in it is reported" {
+  entries = [Entry { test: "flaky", history: drawn("PF".repeat(40_000)) }] + sample()
+  seal(entries, full_block_size)
+  expect read_all() == entries
+  expect open("file").find("flaky") == entries[0].history
+
+  // This turns one streak's outcome from passed to skipped, which only the checksum shows.
+  bytes = io.read("file")
+  at = bytes[..100_000].find_last(Outcome.passed.code) else panic("every other streak passed")
+  Fs.files["file"][at] = Outcome.skipped.code
+  expect read_all() fails Damaged { file: "file" }
+}
+
 test "a flip of any bit is reported" {
   seal(sample(), 20)
   whole = io.read("file")

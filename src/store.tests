@@ -123,3 +123,12 @@ test "a power cut in the merge after a killed one loses nothing" {
   Disk.restart(each(0..20))
   expect open("db").scan().list() == merged_batches()
 }
+
+test "the next merge clears away what a killed one left" {
+  add_overlapping_batches()
+  seal_and_get_killed("000001-000003.streaks", merged_batches())
+  _ = file_changes.create_temp("db")
+  expect io.list_names("db").size == 5
+  compact("db", :if_due)
+  expect io.list_names("db") == ["000001-000003.streaks"]
+}

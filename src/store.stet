@@ -100,6 +100,13 @@ spec fn has_settled(folder: Path) -> Bool {
 }
 
 fn read_layout(folder: Path) -> Layout {
+  // No sealed file in the folder is overlooked.
+  claim if succeeds {
+    last io.list_names(folder) returned names and every name in names {
+      if Span.of_file(name) returns some(span) { span.last <= layout.newest_batch(result.live) }
+    }
+  }
+
   layout.arrange(io.list_names(folder).filter_map(name => Span.of_file(name)))
 }
 

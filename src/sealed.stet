@@ -61,15 +61,15 @@ fn Encoder.new(block_size: Size) -> Encoder {
 }
 
 // Returns the block, if the entry fills it.
-fn Encoder.add(edit self, entry: Entry) -> List<u8>? {
-  claim @contents.entries == old @contents.entries + [entry]
+fn Encoder.add(edit self, take entry: Entry) -> List<u8>? {
+  claim @contents.entries == old @contents.entries + [old entry]
   claim @output == old @output + (result else [])
 
   if entry.test <= @previous { panic("entries have to come in the order of their names") }
   block.put_entry(edit @pending, @previous, entry)
-  @previous = entry.test
   @contents = proof_only(Contents { entries: @contents.entries + [entry], ends: @contents.ends })
   proof index_is_kept(old @contents, @contents, @contents.ends.size)
+  @previous = entry.test
   if @pending.size >= @block_size { @end_block() } else { none }
 }
 

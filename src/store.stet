@@ -256,7 +256,7 @@ pub Scan is Iterator {
 }
 
 // Moves a reader past `test`, and returns its history if the file has one.
-fn take_test(edit head: Entry?, edit reader: sealed.Reader, test: Str) -> History? {
+inline fn take_test(edit head: Entry?, edit reader: sealed.Reader, test: Str) -> History? {
   claim reader.name() == (old reader).name()
   claim every file: Contents {
     if is_head_from(old head, old reader, file, test) and sealed.holds(reader.name(), file) {

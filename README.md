@@ -57,25 +57,61 @@ If a file is damaged and there's no backup, delete it, rename the next one so th
 the gap, and add the lost results again.
 
 ## What's proved
-These hold for one test's streaks in memory, whatever the input:
+The proofs cover every input, but don't say that a call finishes.
+
+**Outcomes**
+- Each line's result goes to the test that it names, and to no other. A batch has each of its tests
+  once, in the order of their names. Splitting a line into build, outcome and name is only tested.
 - Runs that are recorded in any order give each build just the outcome that they report. It's mixed
   exactly when the test both passed and failed.
 - A merge combines the outcomes on every build, and has no more streaks than its two inputs. The
   order of merges, and repeating one, make no difference. A streak ends only where the outcome changes.
+
+**Files,** provided that the disk gives back the bytes that were written. A read may still fail.
+- A sealed file reads back as the entries that were encoded, in order or by name, however many blocks
+  it has. It's never reported as damaged.
+- Looking a test up combines what every open file has for it. A scan does the same for each test in
+  the order of their names, and skips and repeats none.
+- A file that holds what a scan gave can take the place of the scanned files, and no outcome changes.
+- An entry takes at most its name, 30 bytes, and 11 bytes for each streak, however many builds it has.
+
+These stop at the encoder and the scan. The short loop in `sealed.write` that feeds the encoder and
+saves its bytes is only tested, and so is what `add` and `merge` hand to that loop.
+
+**Writing and removing**
+- Going by their names, the files that are chosen for reading cover every batch, and a gap is only
+  reported if there is one. Every name that the store gives a file is read back as the same batches.
+- A new batch is numbered after all the others. A merged file is named for just the batches of the
+  files that were opened for it. A sealed file is only removed if the files that stay cover its
+  batches, and never by a merge that failed to save.
+- Only adding and merging change files. Both take an exclusive lock and sync the folder before they
+  list it, and ask for a durable save. That the lock is held for long enough is only tested.
+- `add` stores at most one batch, and none if a line was refused. It reports results as added only
+  after the save has succeeded.
+
+**Answers,** from a history or a list of counts in memory
 - A failure's range starts just after the last pass, or at build 0 if there was none, and ends at the
   first failure after it. All the other builds in it are untested. No standing failure is missed.
 - The count of flips equals a count made build by build, in which an untested build changes nothing.
   It's zero unless the test has both passed and failed, and never zero if it has.
+- That count is the fewest flips that could explain the results. No number or order of runs within
+  the builds has fewer, and one has just that many.
+- A ranking is in order of flips and then of names. It has as many tests as were asked for, if there
+  are that many, repeats none, and leaves out none that should come before one that it shows.
 
-A ranking is proved to be in order of flips, and to leave out no test that flips more than one that
-it shows. Going by their names, the files that are chosen for reading are proved to cover every
-batch, and a gap is only reported if there is one.
+## What's checked as it runs
+- The checksum of each index and block that's read, and the order of a block's names and streaks.
+  CRC-32C finds accidents. It misses about one random change in four billion, and any deliberate one.
+- That entries come in the order of their names as they're sealed. If not, the command stops before
+  the file appears.
 
 ## What's only tested
-- Parsing input, the file format, matching up tests across files, and the printed answers. The whole
-  program is compared with a model that keeps every result in a list.
-- That adds and merges survive a kill, a power cut, a failing disk and each other, in simulation.
-- That a mixed build counts as the fewest flips that could explain it.
+- The command line, reading input, passing each query its options, and the printed answers. The whole
+  program is compared with a model that keeps every result in a list. That asks every query with and
+  without its options, on files of several blocks, builds up to the largest, and merges that `add`
+  sets off.
+- That adds and merges survive a kill, a power cut, a failing disk and each other, in simulation, and
+  that a merge clears away what a killed one left.
+- That damage is reported: each flipped bit and each cut of a small file, and some in large blocks.
+- That the bytes on disk stay those of today's format, by examples that were worked by hand.
 - 50,000 tests on 200 builds, from several jobs at once, in test/scale.sh.
-
-Checksums, and the order of names and streaks, are checked on each block that's read.

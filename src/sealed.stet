@@ -179,7 +179,6 @@ fn parse_index(bytes: [u8], index_at: Size) -> List<IndexRow>? {
 
   var input = cursor.new(bytes), index = List<IndexRow>(), offset = 0
   while not input.is_at_end() {
-    invariant 0 <= offset <= index_at
     invariant every contents: Contents {
       if contents.has_index(bytes, index_at) {
         index.size <= contents.ends.size

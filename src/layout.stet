@@ -29,7 +29,7 @@ pub data MissingBatches { span: Span }
 
 pub fn newest_batch(live: [Span]) -> Int { live.last()?.last else 0 }
 
-spec fn has_every_batch(live: [Span]) -> Bool {
+pub spec fn has_every_batch(live: [Span]) -> Bool {
   every batch in 1..=newest_batch(live) {
     any file in live { file.holds(batch) }
   }

@@ -107,6 +107,15 @@ fn read_layout(folder: Path) -> Layout {
     }
   }
 
+  // The live files are really there, have every batch, and are never taken for replaced ones.
+  claim if succeeds {
+    layout.has_every_batch(result.live)
+      and last io.list_names(folder) returned names
+      and every span in result.live {
+        names.has(span.file_name()) and not result.replaced.has(span)
+      }
+  }
+
   layout.arrange(io.list_names(folder).filter_map(name => Span.of_file(name)))
 }
 

@@ -73,6 +73,8 @@ pub fn compact(folder: Path, extent: Extent) {
   }
 
   if chosen.size > 1 {
+    // The newest live files have no gap between them either.
+    prove layout.is_unbroken(chosen)
     var entries = open_files(folder, chosen).scan()
     sealed.write(path_of(folder, layout.merged_span(chosen)), next: () => entries.next())
   }
@@ -106,6 +108,8 @@ fn read_layout(folder: Path) -> Layout {
       if Span.of_file(name) returns some(span) { span.last <= layout.newest_batch(result.live) }
     }
   }
+
+  claim if succeeds { layout.is_unbroken(result.live) }
 
   // The live files are really there, have every batch, and are never taken for replaced ones.
   claim if succeeds {

@@ -18,3 +18,14 @@ expect_output 'mixed a\n' build 5
 expect_output '' merge
 [ "$(ls -A db)" = 000001-000002.streaks ]
 expect_output '1-3 passed\n4 not-run\n5 mixed\n' history a
+
+# A name is looked up by its bytes. The runtime spells an argument's byte 0xff as U+10FEFF, and
+# escapes a real U+10FEFF in turn. The simulated machine doesn't, so that's tested here.
+private_use=$(printf 'b\364\217\273\277')
+echo "0 failed $private_use" | expect_output 'added 1 result of 1 test\n' add
+expect_output '0 failed\n' history "$private_use"
+expect_output 'began at build 0, last seen at 0: b\357\277\275\n' began "$private_use"
+status=0
+"$PROGRAM" db history "$(printf 'b\377')" 2> complaint || status=$?
+[ $status = 1 ]
+grep -q '^streaks: no test is named' complaint

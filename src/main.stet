@@ -49,7 +49,7 @@ claim never uses files except [files.read, io.lock, store.add, store.compact]
 fn run(folder: Path, command: Command) {
   match command {
     :add(files) => add_results(folder, files)
-    :history(test) => print_text(report.streak_lines(history_of(folder, test.text())))
+    :history(test) => print_text(report.streak_lines(entry_named(folder, test.text()).history))
     :build(number) => print_each_test(folder, entry => report.outcome_line(entry, number))
     :began(test, options) => print_failures(folder, test?.text(), options.at else Int.max_value())
     :flips(options) => print_ranking(folder, options)
@@ -98,9 +98,10 @@ fn read_results(take input: io.Reader, edit results: Batch) {
 
 fn print_failures(folder: Path, test: Str?, build: Build) {
   if test is some(name) {
-    print_text(match failure.as_of(history_of(folder, name), build) {
-      some(found) => report.failure_line(name, found)
-      none => report.not_failing_line(name)
+    entry = entry_named(folder, name)
+    print_text(match failure.as_of(entry.history, build) {
+      some(found) => report.failure_line(entry.test, found)
+      none => report.not_failing_line(entry.test)
     })
   } else {
     print_each_test(folder, entry => match failure.as_of(entry.history, build) {
@@ -121,8 +122,15 @@ fn print_ranking(folder: Path, options: Flips) {
   print_text(report.ranking_lines(flips.rank(flaky, options.top)))
 }
 
-fn history_of(folder: Path, test: Str) -> History {
-  store.open(folder).find(test) else fail Refused { message: "no test is named \"{test}\"" }
+// The runtime escapes some of an argument's bytes, and a stored name has none escaped.
+fn entry_named(folder: Path, argument: Str) -> Entry {
+  snapshot = store.open(folder)
+  bytes = system.raw_name_bytes(argument)
+  if bytes.utf8() is some(test) and snapshot.find(test) is some(history) {
+    return Entry { test, history }
+  }
+
+  fail Refused { message: "no test is named \"{argument}\"" }
 }
 
 fn print_each_test(folder: Path, lines_for: fn(Entry) -> Text) {

@@ -1,6 +1,7 @@
 // These tests run the real main on a simulated machine.
 import server/scenarios {
-  CommandResult, check_all_or_nothing, check_concurrent, read_file_bytes, run_command, write_file,
+  CommandResult, check_all_or_nothing, check_concurrent, read_file_bytes, run_command,
+  start_command, write_file,
 }
 
 const nightly = "1 passed a\n2 passed a\n5 failed a\n1 passed b\n2 skipped b\n"
@@ -203,6 +204,18 @@ test "a batch is kept if the merge that it sets off fails" with scenarios {
 
     write_file("db/000008-000008.streaks", whole)
     expect printed("db history a") == "1-8 passed\n9 failed\n"
+  })
+}
+
+test "a merge that's due is done even if nobody reads the report" with scenarios {
+  with_tool(() => {
+    add_eight_batches()
+    adding = start_command("db add", piped_input: "9 passed a\n".bytes, has_piped_output: true)
+    adding.close_output()
+    exit_code = adding.wait_for_exit(10s)
+    expect printed("db check") == "1 test, 2 streaks, 1 file, 35 bytes\n"
+    expect printed("db history a") == "1-9 passed\n"
+    expect exit_code == 3
   })
 }
 

@@ -69,6 +69,9 @@ fn add_results(folder: Path, files: [cli.File]) {
     last Batch.entries returned entries and (entries.is_empty() or store.add(folder, _) returned _)
   }
 
+  // Whatever fails after a batch is stored, its file isn't left to pile up with the others.
+  claim after store.add(_, _) returned _ { store.compact(folder, _) called }
+
   var results = Batch.new()
   {
     if files.is_empty() { read_results(io.stdin(), edit results) }

@@ -30,7 +30,7 @@
 - If a test never passed before its failure, the start is given as "at or before" the first failure.
 - `flips` leaves out tests that never flip, and breaks ties by name. With `--from`, it doesn't
   compare the first build with an earlier one.
-- `add` prints its line once the results are durable. If the merge after that fails, it exits with 3,
-  and the results are still stored.
+- `add` prints its line once the results are durable. If that line can't be printed, or the merge
+  after it fails, it exits with 3, and the results are still stored.
 - A query that meets damage partway may have printed some lines before it exits with 3.
 - Other files in the store's folder are left alone.

@@ -65,7 +65,8 @@ fn add_results(folder: Path, files: [cli.File]) {
   claim before store.add(_, _) { Batch.add_line never failed }
 
   // They're only reported as added once they're stored.
-  claim before print_text(_) {
+  claim never uses Stdout except [io.write_stdout]
+  claim before io.write_stdout(_) {
     last Batch.entries returned entries and (entries.is_empty() or store.add(folder, _) returned _)
   }
 
@@ -84,10 +85,16 @@ fn add_results(folder: Path, files: [cli.File]) {
   test_count = entries.size
   if test_count > 0 { store.add(folder, entries) }
   added = results.result_count.with_noun("result", "results")
-  print_text("added {added} of {test_count.with_noun("test", "tests")}\n")
+
+  // A buffered print would end the program at a closed pipe, before the merge.
+  var lost_output: io.Error? = none
+  io.write_stdout("added {added} of {test_count.with_noun("test", "tests")}\n") catch problem {
+    lost_output = problem
+  }
 
   // This comes after the report, since the results are safe even if the merge fails.
   if test_count > 0 { store.compact(folder, :if_due) }
+  if lost_output is some(problem) { fail problem }
 }
 
 fn read_results(take input: io.Reader, edit results: Batch) {

@@ -140,6 +140,17 @@ test "a damaged or missing file is reported" with scenarios {
   })
 }
 
+test "an add is refused if a renamed file has taken the last batch number" with scenarios {
+  with_tool(() => {
+    _ = printed("db add nightly")
+    whole = read_file_bytes("db/000001-000001.streaks") else panic("it was just added")
+    write_file("db/000002-{Int.max_value()}.streaks", whole)
+    expect run_command("db add late")
+      == complaint(3, "the sealed files' names leave no number for another batch")
+    expect printed("db history a") == "1-2 passed\n3-4 not-run\n5 failed\n"
+  })
+}
+
 // The long name fills a block, so that a and b are in different ones.
 fn two_blocks() -> Text { "1 passed a\n1 passed a{"x".repeat(16 << 10)}\n4 failed b\n" }
 

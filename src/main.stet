@@ -1,4 +1,6 @@
 // streaks STORE COMMAND: the command that drives the store.
+must only panic explicitly
+
 import cli
 import io
 import streams

@@ -1,6 +1,4 @@
 // Reads lines of results, and gathers them by test until they're sealed.
-must only panic explicitly
-
 import ./block
 import ./history { Build, Entry }
 import ./outcome { Outcome }

@@ -2,8 +2,6 @@
 //
 //     entry  = bytes shared with the name before, size of the rest, the rest, count, streak...
 //     streak = the outcome's code in one byte, the number of builds less one
-must only panic explicitly
-
 import cursor { Cursor }
 import leb128
 import ./history { Build, Entry, History, Streak, end_of }

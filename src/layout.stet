@@ -29,6 +29,13 @@ pub data MissingBatches { span: Span }
 
 pub fn newest_batch(live: [Span]) -> Int { live.last()?.last else 0 }
 
+// Only a file that someone has renamed could use the numbers up.
+pub data OutOfNumbers {}
+
+pub fn next_batch(live: [Span]) -> Int {
+  newest_batch(live).checked_add(1) else fail OutOfNumbers {}
+}
+
 pub spec fn has_every_batch(live: [Span]) -> Bool {
   every batch in 1..=newest_batch(live) {
     any file in live { file.holds(batch) }
@@ -121,6 +128,10 @@ pub fn count_to_merge(sizes: [Size]) -> Size {
 
   if sizes.size <= max_live_files { return 0 }
   var spared = 0
-  while spared < max_live_files - 1 and sizes[spared] > sizes[spared + 1..].sum() { spared += 1 }
+  while spared < max_live_files - 1
+      and sizes[spared] > sizes[spared + 1..].sum(size => i128(size)) {
+    spared += 1
+  }
+
   sizes.size - spared
 }

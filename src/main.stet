@@ -166,6 +166,8 @@ fn main() -> u8 {
         batches = report.range_text(gap.span.first, gap.span.last)
         complain(3, "a sealed file is missing: none has batch {batches}")
       }
+      layout.OutOfNumbers(_) =>
+        complain(3, "the sealed files' names leave no number for another batch")
       io.Error(problem) => complain(3, "{problem}")
     }
   }

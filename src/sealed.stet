@@ -5,8 +5,6 @@
 //     footer = the index's size in 8 bytes, the index's CRC-32C, "STREAKS1"
 //
 // Numbers of a fixed width are little-endian. A reader holds the index and one block in memory.
-must only panic explicitly
-
 part sealed_contents
 
 import crc

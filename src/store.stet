@@ -29,7 +29,7 @@ pub fn add(folder: Path, take entries: List<Entry>) {
 
   io.make_folders(folder)
   _lock = io.lock("{folder}/")
-  batch = layout.newest_batch(settled_layout(folder).live) + 1
+  batch = layout.next_batch(settled_layout(folder).live)
   entries.reverse()
   sealed.write(path_of(folder, Span { first: batch, last: batch }), next: () => entries.pop())
 }
@@ -306,10 +306,12 @@ pub data Summary { files: Int, bytes: Int, tests: Int = 0, streaks: Int = 0 }
 
 // Reads every byte of every file, so it finds any damage.
 pub fn Snapshot.check(take self) -> Summary {
-  var summary = Summary { files: @readers.size, bytes: @readers.sum(reader => reader.size()) }
+  bytes = Int.of(@readers.sum(reader => i128(reader.size()))) else panic("no store has 2^63 bytes")
+  var summary = Summary { files: @readers.size, bytes }
   for entry in @scan() {
     summary.tests += 1
-    summary.streaks += entry.history.streaks.size
+    summary.streaks = summary.streaks.checked_add(entry.history.streaks.size)
+      else panic("no store has 2^63 streaks")
   }
 
   summary

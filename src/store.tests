@@ -132,3 +132,24 @@ test "the next merge clears away what a killed one left" {
   compact("db", :if_due)
   expect io.list_names("db") == ["000001-000003.streaks"]
 }
+
+test "results that were added while a file was away survive its return" {
+  add_overlapping_batches()
+  compact("db", :everything)
+  io.rename("db/000001-000003.streaks", "backup")
+  add("db", [entry("e", "F")])
+  io.rename("backup", "db/000001-000003.streaks")
+
+  if each(false, true) { compact("db", each(Extent.all)) }
+  expect open("db").scan().list() == merged_batches() + [entry("e", "F")]
+}
+
+test "what a killed merge left is kept if the merged file is damaged" {
+  add_overlapping_batches()
+  seal_and_get_killed("000001-000003.streaks", merged_batches())
+  Fs.files["db/000001-000003.streaks"][2] ^= 1
+  expect compact("db", each(Extent.all)) fails sealed.Damaged { file: "db/000001-000003.streaks" }
+
+  io.remove("db/000001-000003.streaks")
+  expect open("db").scan().list() == merged_batches()
+}

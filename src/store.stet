@@ -64,6 +64,13 @@ pub fn compact(folder: Path, extent: Extent) {
       and any span in found.replaced { path == path_of(folder, span) }
   }
 
+  // A name is no evidence of what's in a file. So one only goes once it's been read into a new one.
+  claim before io.remove(path, _) {
+    sealed.write returned _
+      and last open_files(folder, spans) returned _
+      and any span in spans { path == path_of(folder, span) }
+  }
+
   _lock = lock_existing(folder, shared: false)
   live = settled_layout(folder).live
   if live.is_empty() { fail NoResults {} }
@@ -129,6 +136,13 @@ fn path_of(folder: Path, span: Span) -> Path { "{folder}/{span.file_name()}" }
 pub type Snapshot { readers: List<sealed.Reader> }
 
 pub fn open(folder: Path) -> Snapshot {
+  // A query reads every sealed file in the folder.
+  claim before open_files(_, spans) {
+    last io.list_names(folder) returned names and every name in names {
+      if Span.of_file(name) returns some(span) { spans.has(span) }
+    }
+  }
+
   _lock = lock_existing(folder, shared: true)
   live = read_layout(folder).live
   if live.is_empty() { fail NoResults {} }

@@ -153,3 +153,27 @@ test "what a killed merge left is kept if the merged file is damaged" {
   io.remove("db/000001-000003.streaks")
   expect open("db").scan().list() == merged_batches()
 }
+
+type BatchNumber = Int where 1 <= it <= 12
+
+test "however the files' numbers overlap, every result in them is read and kept" (
+  batches: BatchNumber,
+  strays: List<(BatchNumber, BatchNumber)>,
+  extent: Extent,
+) {
+  var spans = Set.of(List.filled_by(batches, at => Span { first: at + 1, last: at + 1 }))
+  for (a, b) in strays {
+    spans.add(Span { first: min(min(a, b), batches + 1), last: max(a, b) })
+  }
+
+  // Each file has a test of its own, with the same name.
+  names = spans.map(span => span.file_name()).sorted()
+  io.make_folders("db")
+  for name in names { seal_and_get_killed(name, [entry(name, "P")]) }
+
+  entries = names.map(name => entry(name, "P"))
+  expect open("db").scan().list() == entries
+  compact("db", extent)
+  expect open("db").scan().list() == entries
+  expect io.list_names("db").size <= if extent == :everything { 1 } else { 8 }
+}

@@ -17,7 +17,8 @@
    has every build that could be to blame, and no other.
 4. A build that wasn't run never counts as a flip, and never hides one.
 5. Results that were accepted survive a crash, a power cut and other commands that run meanwhile.
-   One command's results are stored all together or not at all.
+   One command's results are stored all together or not at all. No file is skipped or removed just
+   because another's name covers its numbers.
 6. A damaged file is reported, and never read as other results.
 7. The store grows with the changes of outcome, and not with the number of builds.
 

@@ -51,10 +51,16 @@ shuffled.
 ## The files
 A sealed file never changes, and is named for the batches that it holds, as 000001-000009.streaks
 is. src/sealed.stet and src/block.stet give the format. A gap in the numbers is reported as a
-missing file. If someone deletes the newest, the store reads as it did before those batches.
+missing file. If someone deletes the newest, the store reads as it did before those batches, and
+their numbers are given out again.
 
-If a file is damaged and there's no backup, delete it, rename the next one so that its numbers cover
-the gap, and add the lost results again.
+So never copy a backup over a sound file. If its name has been taken, name it for the next free
+batch. Files whose numbers overlap are all read. If some cover all of another's, as they may after a
+killed merge, the next add or merge combines every file under one more number. Until then, `check`
+leaves the covered ones out of the store's size.
+
+If a file is damaged and there's no backup, delete it. If that leaves a gap, rename the next one so
+that its numbers cover it. Then add the lost results again.
 
 ## What's proved
 The proofs cover every input, but don't say that a call finishes.
@@ -79,11 +85,12 @@ These stop at the encoder and the scan. The short loop in `sealed.write` that fe
 saves its bytes is only tested, and so is what `add` and `merge` hand to that loop.
 
 **Writing and removing**
-- Going by their names, the files that are chosen for reading cover every batch, and a gap is only
-  reported if there is one. Every name that the store gives a file is read back as the same batches.
-- A new batch is numbered after all the others. A merged file is named for just the batches of the
-  files that were opened for it. A sealed file is only removed if the files that stay cover its
-  batches, and never by a merge that failed to save.
+- A query opens every sealed file in the folder, and their names cover every batch up to the newest.
+  A gap among those names is only reported if there is one. Every name that the store gives a file is
+  read back as the same batches.
+- A new batch is numbered after all the others. A merged file never takes another's name, and of the
+  batches so far, it's named for just those of the files that were opened for it.
+- A sealed file is only removed by a merge that opened it, and only once that merge has been saved.
 - Only adding and merging change files. Both take an exclusive lock and sync the folder before they
   list it, and ask for a durable save. That the lock is held for long enough is only tested.
 - `add` stores at most one batch, and none if a line was refused. It reports results as added only

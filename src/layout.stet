@@ -1,6 +1,6 @@
 // Which files make up a store. Batches are numbered from 1 as they're sealed, and a file is named
-// for the batches that it holds. So the names alone say which files are current, and whether one
-// is missing.
+// for the batches that it holds. So the names show a gap where a file is missing. They don't show
+// that a file can be spared, since a number is given out again if the newest file goes missing.
 
 // The batches from `first` to `last`.
 pub data Span { first: Int, last: Int } where 1 <= first <= last
@@ -22,8 +22,20 @@ pub fn Span.of_file(name: Str) -> Span? {
 // No file that the store writes is taken for someone else's, or for other batches.
 pub proof fn names_read_back(span: Span) { claim Span.of_file(span.file_name()) == span }
 
-// `live` is oldest first. `replaced` has the files whose batches are all in live ones too.
-pub data Layout { live: List<Span>, replaced: List<Span> }
+// `live` is oldest first. `covered` has the files whose numbers are all in live ones too, as a
+// killed merge leaves, or a file that's put back from a backup.
+pub data Layout { live: List<Span>, covered: List<Span> }
+
+pub fn Layout.files(self) -> List<Span> { @live + @covered }
+
+pub spec fn Layout.has(self, file: Span) -> Bool { @live.has(file) or @covered.has(file) }
+
+// The live files run from the first batch to the newest that any file has.
+pub spec fn Layout.is_whole(self) -> Bool {
+  has_every_batch(@live)
+    and is_unbroken(@live)
+    and every file in @live + @covered { file.last <= newest_batch(@live) }
+}
 
 pub data MissingBatches { span: Span }
 
@@ -51,14 +63,15 @@ pub spec fn is_unbroken(files: [Span]) -> Bool {
 }
 
 pub fn arrange(files: [Span]) -> Layout {
-  // No batch up to the newest is left out, so the replaced files can go.
+  claim if succeeds { result.is_whole() }
+
+  // No file is left out, or made up.
   claim if succeeds {
-    every file in files { file.last <= newest_batch(result.live) }
+    every file: Span { result.has(file) == files.has(file) }
   }
 
-  claim if succeeds { has_every_batch(result.live) and is_unbroken(result.live) }
   claim if succeeds {
-    every file in result.live { files.has(file) and not result.replaced.has(file) }
+    every file in result.live { not result.covered.has(file) }
   }
 
   // It only refuses a store in which a batch is really missing.
@@ -82,15 +95,48 @@ pub fn arrange(files: [Span]) -> Layout {
     if file.last > newest { live.push(file) }
   }
 
-  Layout { replaced: files.filter(file => not live.has(file)), live }
+  Layout { covered: files.filter(file => not live.has(file)), live }
+}
+
+pub data MergePlan { sources: List<Span>, target: Span }
+
+// Plans a merge of the newest `count` live files. If any file is covered, they're all merged, and
+// the result takes one more number, since the name for just their batches may be in use.
+pub fn Layout.plan_merge(self, count: Size) -> MergePlan? {
+  proved require @is_whole()
+
+  claim if succeeds and result is some(plan) { @allows(plan) }
+  claim if succeeds {
+    (result is none) == (@covered.is_empty() and min(count, @live.size) < 2)
+  }
+
+  if not @covered.is_empty() {
+    return MergePlan { sources: @files(), target: Span { first: 1, last: next_batch(@live) } }
+  }
+
+  chosen = @live.last_items(count)
+  if chosen.size < 2 { return none }
+
+  // The newest live files have no gap between them either.
+  prove is_unbroken(chosen)
+  MergePlan { sources: chosen, target: merged_span(chosen) }
+}
+
+// The merge saves over no file, and the removal of its sources leaves no gap and hides none.
+pub spec fn Layout.allows(self, plan: MergePlan) -> Bool {
+  not @has(plan.target)
+    and (every source in plan.sources { @has(source) })
+    and every batch in 1..=newest_batch(@live) {
+      plan.target.holds(batch) == any source in plan.sources { source.holds(batch) }
+    }
 }
 
 // The span that a merge of these files is named for.
-pub fn merged_span(files: [Span]) -> Span {
+fn merged_span(files: [Span]) -> Span {
   require not files.is_empty()
   proved require is_unbroken(files)
 
-  // If it had a batch that they don't, that batch's own file would be removed without being merged.
+  // If it had a batch that they don't, the loss of that batch's own file would leave no gap.
   claim every batch: Int {
     result.holds(batch) == any file in files { file.holds(batch) }
   }

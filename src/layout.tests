@@ -10,9 +10,9 @@ test "other names aren't the store's" {
   expect Span.of_file(name) is none
 }
 
-test "the files that a merged one covers are replaced" {
+test "the files that a merged one covers are set apart" {
   expect arrange([span(1, 2), span(3, 3), span(3, 5), span(4, 5), span(6, 6)])
-    == Layout { live: [span(1, 2), span(3, 5), span(6, 6)], replaced: [span(3, 3), span(4, 5)] }
+    == Layout { live: [span(1, 2), span(3, 5), span(6, 6)], covered: [span(3, 3), span(4, 5)] }
 }
 
 test "a gap is reported" {
@@ -25,4 +25,15 @@ test "a merge spares the old files that outweigh the newer ones" {
   expect count_to_merge([8, 1, 1, 1, 1, 1, 1, 1, 1]) == 9
   expect count_to_merge([100, 20, 1, 1, 1, 1, 1, 1, 1]) == 7
   expect count_to_merge([512, 256, 128, 64, 32, 16, 8, 4, 2, 1]) == 3
+}
+
+test "a merge takes the newest files, or all of them and a new number if one is covered" {
+  live: List<Span> = [span(1, 2), span(3, 3), span(4, 4)]
+  tidy = Layout { live, covered: [] }
+  expect tidy.plan_merge(each(0, 1)) is none
+  expect tidy.plan_merge(2) == MergePlan { sources: live[1..], target: span(3, 4) }
+
+  untidy = Layout { live, covered: [span(2, 2)] }
+  expect untidy.plan_merge(each(0..=3))
+    == MergePlan { sources: live + [span(2, 2)], target: span(1, 5) }
 }

@@ -253,6 +253,17 @@ test "whatever fails, a merge loses nothing" with scenarios {
   })
 }
 
+test "whatever fails, a merge of a file that was put back loses nothing" with scenarios {
+  with_tool(() => {
+    _ = printed("backup add nightly")
+    _ = printed("db add late")
+    kept = read_file_bytes("backup/000001-000001.streaks") else panic("it was just added")
+    write_file("db/000001-000002.streaks", kept)
+    expect printed("db history a") == "1-3 passed\n4 not-run\n5 mixed\n"
+    check_all_or_nothing("db merge", reads: reads)
+  })
+}
+
 table Concurrent | arguments: Str {
   add_late       | "db add late"
   add_rerun      | "db add rerun"

@@ -7,7 +7,7 @@ part store_contents
 import file_changes
 import io
 import ./history { Build, Entry, History, merge }
-import ./layout { Layout, Span }
+import ./layout { Layout, MergePlan, Span }
 import ./outcome { Outcome, combine }
 import ./sealed { Contents }
 
@@ -36,8 +36,8 @@ pub fn add(folder: Path, take entries: List<Entry>) {
 
 pub type Extent = if_due | everything
 
-// Merges the newest files into one. Its name marks them as replaced the moment that it appears,
-// so it's safe to stop at any point, and the next merge tidies up.
+// Merges the newest files into one. A result that's in two files reads as it does in one, so it's
+// safe to stop at any point, and the next merge takes in what's left.
 pub fn compact(folder: Path, extent: Extent) {
   claim never uses files except [
     files.read,
@@ -49,44 +49,37 @@ pub fn compact(folder: Path, extent: Extent) {
   ]
   claim before read_layout(_) { has_settled(folder) }
 
-  // The new file is named for the files that were opened for it.
+  // The new file has a name of its own, which stands for the files that were opened for it.
   claim before sealed.write(path, _, _) {
-    last open_files(folder, spans) returned _
-      and not spans.is_empty()
-      and layout.is_unbroken(spans)
-      and path == path_of(folder, layout.merged_span(spans))
-  }
-
-  // It only removes a file that others have replaced, and none if the merge failed.
-  claim before io.remove(path, _) {
-    sealed.write never failed
-      and last read_layout(folder) returned found
-      and any span in found.replaced { path == path_of(folder, span) }
+    last read_layout(folder) returned found
+      and last open_files(folder, spans) returned _
+      and any plan: MergePlan {
+        found.allows(plan) and spans == plan.sources and path == path_of(folder, plan.target)
+      }
   }
 
   // A name is no evidence of what's in a file. So one only goes once it's been read into a new one.
   claim before io.remove(path, _) {
     sealed.write returned _
+      and sealed.write never failed
       and last open_files(folder, spans) returned _
       and any span in spans { path == path_of(folder, span) }
   }
 
   _lock = lock_existing(folder, shared: false)
-  live = settled_layout(folder).live
-  if live.is_empty() { fail NoResults {} }
-  chosen = match extent {
-    :if_due => live.last_items(layout.count_to_merge(live.map(span => size_of(folder, span))))
-    :everything => live[..]
+  found = settled_layout(folder)
+  if found.live.is_empty() { fail NoResults {} }
+  count = match extent {
+    :if_due => layout.count_to_merge(found.live.map(span => size_of(folder, span)))
+    :everything => found.live.size
   }
 
-  if chosen.size > 1 {
-    // The newest live files have no gap between them either.
-    prove layout.is_unbroken(chosen)
-    var entries = open_files(folder, chosen).scan()
-    sealed.write(path_of(folder, layout.merged_span(chosen)), next: () => entries.next())
+  if found.plan_merge(count) is some(plan) {
+    var entries = open_files(folder, plan.sources).scan()
+    sealed.write(path_of(folder, plan.target), next: () => entries.next())
+    for span in plan.sources { io.remove(path_of(folder, span), durable: false) }
   }
 
-  for span in read_layout(folder).replaced { io.remove(path_of(folder, span), durable: false) }
   _ = file_changes.remove_temps(folder)
   io.sync(folder)
 }
@@ -112,19 +105,16 @@ fn read_layout(folder: Path) -> Layout {
   // No sealed file in the folder is overlooked.
   claim if succeeds {
     last io.list_names(folder) returned names and every name in names {
-      if Span.of_file(name) returns some(span) { span.last <= layout.newest_batch(result.live) }
+      if Span.of_file(name) returns some(span) { result.has(span) }
     }
   }
 
-  claim if succeeds { layout.is_unbroken(result.live) }
+  claim if succeeds { result.is_whole() }
 
-  // The live files are really there, have every batch, and are never taken for replaced ones.
+  // The live files are really there, and are never taken for covered ones.
   claim if succeeds {
-    layout.has_every_batch(result.live)
-      and last io.list_names(folder) returned names
-      and every span in result.live {
-        names.has(span.file_name()) and not result.replaced.has(span)
-      }
+    last io.list_names(folder) returned names
+      and every span in result.live { names.has(span.file_name()) and not result.covered.has(span) }
   }
 
   layout.arrange(io.list_names(folder).filter_map(name => Span.of_file(name)))
@@ -132,8 +122,9 @@ fn read_layout(folder: Path) -> Layout {
 
 fn path_of(folder: Path, span: Span) -> Path { "{folder}/{span.file_name()}" }
 
-// The store as it was at one moment.
-pub type Snapshot { readers: List<sealed.Reader> }
+// The store as it was at one moment. The last `covered_count` readers are those of covered files.
+pub type Snapshot { readers: List<sealed.Reader>, covered_count: Size = 0 }
+  claim @covered_count <= @readers.size
 
 pub fn open(folder: Path) -> Snapshot {
   // A query reads every sealed file in the folder.
@@ -144,9 +135,9 @@ pub fn open(folder: Path) -> Snapshot {
   }
 
   _lock = lock_existing(folder, shared: true)
-  live = read_layout(folder).live
-  if live.is_empty() { fail NoResults {} }
-  open_files(folder, live)
+  found = read_layout(folder)
+  if found.live.is_empty() { fail NoResults {} }
+  Snapshot { ..open_files(folder, found.files()), covered_count: found.covered.size }
 }
 
 fn open_files(folder: Path, spans: [Span]) -> Snapshot {
@@ -318,10 +309,12 @@ fn Scan.first_test(self) -> Str? {
 
 pub data Summary { files: Int, bytes: Int, tests: Int = 0, streaks: Int = 0 }
 
-// Reads every byte of every file, so it finds any damage.
+// Reads every byte of every file, so it finds any damage. The files that are covered don't add to
+// the store's size, since the next add or merge takes them in.
 pub fn Snapshot.check(take self) -> Summary {
-  bytes = Int.of(@readers.sum(reader => i128(reader.size()))) else panic("no store has 2^63 bytes")
-  var summary = Summary { files: @readers.size, bytes }
+  live = @readers[..@readers.size - @covered_count]
+  bytes = Int.of(live.sum(reader => i128(reader.size()))) else panic("no store has 2^63 bytes")
+  var summary = Summary { files: live.size, bytes }
   for entry in @scan() {
     summary.tests += 1
     summary.streaks = summary.streaks.checked_add(entry.history.streaks.size)

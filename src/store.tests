@@ -130,7 +130,8 @@ test "the next merge clears away what a killed one left" {
   _ = file_changes.create_temp("db")
   expect io.list_names("db").size == 5
   compact("db", :if_due)
-  expect io.list_names("db") == ["000001-000003.streaks"]
+  expect io.list_names("db") == ["000001-000004.streaks"]
+  expect open("db").scan().list() == merged_batches()
 }
 
 test "results that were added while a file was away survive its return" {
@@ -152,6 +153,13 @@ test "what a killed merge left is kept if the merged file is damaged" {
 
   io.remove("db/000001-000003.streaks")
   expect open("db").scan().list() == merged_batches()
+}
+
+test "damage in a covered file is reported too" {
+  add_overlapping_batches()
+  seal_and_get_killed("000001-000003.streaks", merged_batches())
+  Fs.files["db/000002-000002.streaks"][2] ^= 1
+  expect open("db").check() fails sealed.Damaged { file: "db/000002-000002.streaks" }
 }
 
 type BatchNumber = Int where 1 <= it <= 12

@@ -91,8 +91,9 @@ saves its bytes is only tested, and so is what `add` and `merge` hand to that lo
 - A new batch is numbered after all the others. A merged file never takes another's name, and of the
   batches so far, it's named for just those of the files that were opened for it.
 - A sealed file is only removed by a merge that opened it, and only once that merge has been saved.
-- Only adding and merging change files. Both take an exclusive lock and sync the folder before they
-  list it, and ask for a durable save. That the lock is held for long enough is only tested.
+- Only adding and merging change files. Before they list the folder, both take an exclusive lock on
+  it and then sync it, and both ask for a durable save. A query waits for the same lock. That it's
+  held for long enough is only tested.
 - `add` stores at most one batch, and none if a line was refused. It reports results as added only
   after the save has succeeded.
 

@@ -28,7 +28,7 @@ pub fn add(folder: Path, take entries: List<Entry>) {
   }
 
   io.make_folders(folder)
-  _lock = io.lock("{folder}/")
+  _lock = io.lock(lock_path(folder))
   batch = layout.next_batch(settled_layout(folder).live)
   entries.reverse()
   sealed.write(path_of(folder, Span { first: batch, last: batch }), next: () => entries.pop())
@@ -86,8 +86,13 @@ pub fn compact(folder: Path, extent: Extent) {
 
 fn size_of(folder: Path, span: Span) -> Size { io.open(path_of(folder, span)).size() }
 
+// Without the slash, locking a missing folder would make a file in its place.
+fn lock_path(folder: Path) -> Path { "{folder}/" }
+
 fn lock_existing(folder: Path, shared: Bool) -> io.Lock {
-  io.lock("{folder}/", shared: shared) catch io.Error { reason: :missing, .. } { fail NoResults {} }
+  io.lock(lock_path(folder), shared: shared) catch io.Error { reason: :missing, .. } {
+    fail NoResults {}
+  }
 }
 
 // A writer that was killed may have left a file whose name isn't durable yet. That has to be made
@@ -98,7 +103,8 @@ fn settled_layout(folder: Path) -> Layout {
 }
 
 spec fn has_settled(folder: Path) -> Bool {
-  io.lock(shared: false) returned _ and io.sync(folder) returned _
+  io.lock(lock_path(folder), shared: false) returned _
+    and after io.lock(_, _, _) returned _ { io.sync(folder) returned _ }
 }
 
 fn read_layout(folder: Path) -> Layout {
@@ -127,6 +133,8 @@ pub type Snapshot { readers: List<sealed.Reader>, covered_count: Size = 0 }
   claim @covered_count <= @readers.size
 
 pub fn open(folder: Path) -> Snapshot {
+  claim before read_layout(_) { io.lock(lock_path(folder)) returned _ }
+
   // A query reads every sealed file in the folder.
   claim before open_files(_, spans) {
     last io.list_names(folder) returned names and every name in names {

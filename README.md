@@ -94,8 +94,9 @@ saves its bytes is only tested, and so is what `add` and `merge` hand to that lo
 - Only adding and merging change files. Before they list the folder, both take an exclusive lock on
   it and then sync it, and both ask for a durable save. A query waits for the same lock. That it's
   held for long enough is only tested.
-- `add` stores at most one batch, and none if a line was refused. It reports results as added only
-  after the save has succeeded.
+- `add` hands the store at most one batch, with all of its entries, and none if a line didn't parse
+  or a file couldn't be opened. It reports results as added only after the save has succeeded. It
+  then goes on to see if a merge is due, even if the report couldn't be printed.
 
 **Answers,** from a history or a list of counts in memory
 - A failure's range starts just after the last pass, or at build 0 if there was none, and ends at the

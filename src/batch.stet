@@ -39,6 +39,9 @@ pub fn Batch.add_line(edit self, line: [u8]) {
     identical(self, old self)
   }
 
+  // A bad line is never passed over.
+  claim succeeds == (parse_line(line) returns _)
+
   parsed = parse_line(line) else return
   @recorders.get_or_insert_by(parsed.test, () => Recorder.new()).record(parsed.run)
   @result_count += 1

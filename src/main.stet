@@ -49,6 +49,9 @@ data Refused { message: Text }
 claim never uses files except [files.read, io.lock, store.add, store.compact]
 
 fn run(folder: Path, command: Command) {
+  claim if command is not :add(_) { store.add never called }
+  claim if command is not :add(_) | :merge { store.compact never called }
+
   match command {
     :add(files) => add_results(folder, files)
     :history(test) => print_text(report.streak_lines(entry_named(folder, test.text()).history))
@@ -62,9 +65,15 @@ fn run(folder: Path, command: Command) {
 
 // All of the input is read first, so that a slow or bad one holds no lock and stores nothing.
 fn add_results(folder: Path, files: [cli.File]) {
-  // The results are stored together, and not at all if a line was refused.
+  // The results are stored together, and not at all if a line was refused or couldn't be read.
   claim store.add.calls.size <= 1
-  claim before store.add(_, _) { Batch.add_line never failed }
+  claim before store.add(_, stored) {
+    Batch.add_line never failed
+      and io.reader never failed
+      and read_results never failed
+      and last Batch.entries returned entries
+      and stored == entries
+  }
 
   // They're only reported as added once they're stored.
   claim never uses Stdout except [io.write_stdout]

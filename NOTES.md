@@ -8,6 +8,15 @@
 - **Is a skipped build tested?** Taken as no. It widens the range of a failure's start, and is never
   a flip. If a test was skipped and also ran on one build, the run decides the outcome.
 - **Is "most often" a count or a rate?** Taken as a count, over the builds that are asked about.
+- **Should the loss of the newest file be reported?** Taken as no, since only the files' names say
+  what a store has. After a merge that file may hold most of the results, and `check` still passes
+  without it. To notice would take a record of the newest batch, saved by every add.
+- **Are builds numbered without gaps?** Taken as yes. An unused number counts as an untested build, so
+  it widens a failure's range and splits every test's streak. With only even numbers, 200 builds of
+  50,000 passing tests take 40 MB. The alternative is to keep a list of the builds that exist.
+- **Should a printed name be exact?** Taken as no, to keep terminals safe. Names that differ only in a
+  control character, such as a tab, print alike, and a query doesn't find them by what's printed. The
+  alternatives are to escape such names, or to refuse them.
 
 ## Rules that must always hold
 1. Every test's outcome on every build is what was reported for it, whatever order the results
@@ -26,12 +35,17 @@
 - A build is a whole number from 0 to 2^63 - 1. A number that no test ran on counts as untested.
 - One bad line refuses the whole batch. So does a last line with no newline, since half a name could
   pass for another test's. Blank lines are ignored, and input with no results stores nothing.
+- A line ends with LF or CR LF. A CR inside a name is part of it, and a byte-order mark is refused.
 - Names are UTF-8, and are compared byte by byte. Control characters in them are printed as U+FFFD.
 - A result can't be taken back. A test that failed the last time it ran is failing until it passes.
-- If a test never passed before its failure, the start is given as "at or before" the first failure.
+- If a test never passed before its failure, the start is given as "at or before" the first failure,
+  unless that's build 0.
 - `flips` leaves out tests that never flip, and breaks ties by name. With `--from`, it doesn't
   compare the first build with an earlier one.
 - `add` prints its line once the results are durable. If that line can't be printed, or the merge
   after it fails, it exits with 3, and the results are still stored.
 - A query that meets damage partway may have printed some lines before it exits with 3.
+- A query whose output pipe is closed, as by `head`, ends quietly with 141.
+- A query or a merge opens all of its files at once. If merges keep failing until there are more than
+  the system lets it open, that limit has to be raised for one merge.
 - Other files in the store's folder are left alone.

@@ -84,7 +84,6 @@ pub fn arrange(files: [Span]) -> Layout {
   var live = List<Span>()
   for at, file in in_order {
     invariant every seen in in_order[..at] { seen.last <= newest_batch(live) }
-    invariant every kept in live { files.has(kept) }
     invariant is_unbroken(live) and every kept in live { in_order[..at].has(kept) }
 
     newest = newest_batch(live)

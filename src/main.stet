@@ -8,7 +8,7 @@ import system
 import ./batch { Batch }
 import ./failure
 import ./flips { Ranked }
-import ./history { Build, Entry, History }
+import ./history { Build, Entry }
 import ./layout
 import ./report
 import ./sealed

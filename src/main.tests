@@ -1,6 +1,6 @@
 // These tests run the real main on a simulated machine.
 import server/scenarios {
-  CommandResult, check_all_or_nothing, check_concurrent, read_file_bytes, run_command,
+  CommandResult, check_all_or_nothing, check_concurrent, read_file_bytes, remove_file, run_command,
   start_command, write_file,
 }
 
@@ -137,6 +137,42 @@ test "a damaged or missing file is reported" with scenarios {
     write_file("db/000005-000005.streaks", "")
     expect run_command("db history a")
       == complaint(3, "a sealed file is missing: none has batch 3-4")
+  })
+}
+
+// Every command that needs the store.
+const store_commands: List<Text> = [
+  "db history a", "db build 1", "db began a", "db began", "db flips", "db check", "db merge",
+  "db add late",
+]
+
+fn files_on_disk() -> Map<Text, List<u8>> { scenarios.main_host().edit_disk(disk => disk.files) }
+
+fn expect_store_refused(message: Str) {
+  before = files_on_disk()
+  for command in store_commands { expect run_command(command) == complaint(3, message) }
+  expect files_on_disk() == before
+}
+
+test "a lost newest file is reported until it's put back" with scenarios {
+  with_tool(() => {
+    for line in ["1 passed a\n", "2 failed a\n"] { _ = printed("db add", line) }
+    backup = read_file_bytes("db/000002-000002.streaks") else panic("it was just added")
+    remove_file("db/000002-000002.streaks")
+    expect_store_refused("a sealed file is missing: none has batch 2")
+    expect printed("db add") == "added 0 results of 0 tests\n"
+
+    write_file("db/000002-000002.streaks", backup)
+    expect printed("db began a") == "began at build 2, last seen at 2: a\n"
+    for command in store_commands { _ = printed(command) }
+  })
+}
+
+test "the loss of every sealed file is reported" with scenarios {
+  with_tool(() => {
+    for build in 1..=9 { _ = printed("db add", "{build} passed a\n") }
+    remove_file("db/000001-000009.streaks")
+    expect_store_refused("a sealed file is missing: none has batch 1-9")
   })
 }
 

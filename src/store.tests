@@ -185,3 +185,51 @@ test "however the files' numbers overlap, every result in them is read and kept"
   expect open("db").scan().list() == entries
   expect io.list_names("db").size <= if extent == :everything { 1 } else { 8 }
 }
+
+type Write = add | merge(Extent)
+type Changes = Int where 0 <= it <= 20  // how many changes to the disk come before a fault
+type Fault = power_cut(Changes, seed: u8) | failed_change(Changes)
+
+// Returns true if the work got to its end.
+fn finishes<E>(fault: Fault?, work: fn() fails E | io.Error) -> Bool {
+  if fault is some(:power_cut(changes, _)) { Disk.power_loss_after = changes }
+  if fault is some(:failed_change(changes)) { Disk.failing_changes = [changes] }
+  var has_finished = true
+  work() catch io.Error(_) { has_finished = false }
+  if fault is some(:power_cut(_, seed)) { Disk.restart(seed) }
+  Disk.failing_changes = []
+  expect has_finished or fault is not none
+  has_finished
+}
+
+fn has_tests(tests: [Text]) -> Bool { tests.all(test => open("db").find(test) == drawn("F")) }
+
+fn expect_no_silent_loss(lost: [Text], reported: [Text]) {
+  for name in lost { io.rename("db/{name}", "./{name}") }
+  expect has_tests(reported) catch layout.MissingBatches(_) { true }
+  for name in lost { io.rename("./{name}", "db/{name}") }
+}
+
+test "whatever writers did, reported results are all there unless a file is reported as lost" (
+  steps: List<(Write, Fault?)>,
+) {
+  // Each batch has a test of its own.
+  add("db", [entry("first", "F")])
+  var reported: List<Text> = ["first"]
+  for at, (write, fault) in steps {
+    match write {
+      :add => if finishes(fault, () => add("db", [entry("{at}", "F")])) { reported.push("{at}") }
+      :merge(extent) => _ = finishes(fault, () => compact("db", extent))
+    }
+
+    expect has_tests(reported)
+  }
+
+  // Any run of neighboring files is lost, from one to all of them.
+  names = io.list_names("db").filter(name => name.ends_with(".streaks"))
+  for end in 1..=names.size {
+    for start in 0..end { expect_no_silent_loss(names[start..end], reported) }
+  }
+
+  expect has_tests(reported)
+}

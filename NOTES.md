@@ -8,9 +8,6 @@
 - **Is a skipped build tested?** Taken as no. It widens the range of a failure's start, and is never
   a flip. If a test was skipped and also ran on one build, the run decides the outcome.
 - **Is "most often" a count or a rate?** Taken as a count, over the builds that are asked about.
-- **Should the loss of the newest file be reported?** Taken as no, since only the files' names say
-  what a store has. After a merge that file may hold most of the results, and `check` still passes
-  without it. To notice would take a record of the newest batch, saved by every add.
 - **Are builds numbered without gaps?** Taken as yes. An unused number counts as an untested build, so
   it widens a failure's range and splits every test's streak. With only even numbers, 200 builds of
   50,000 passing tests take 40 MB. The alternative is to keep a list of the builds that exist.
@@ -30,6 +27,9 @@
    because another's name covers its numbers.
 6. A damaged file is reported, and never read as other results.
 7. The store grows with the changes of outcome, and not with the number of builds.
+8. Once `add` has reported results, losing any sealed file that they depend on is reported, and never
+   read as a shorter history. README.md lists the losses that can't be noticed.
+9. A kill, a power cut or a failing disk never makes a sound store look damaged.
 
 ## Other rules that a user would notice
 - A build is a whole number from 0 to 2^63 - 1. A number that no test ran on counts as untested.
@@ -44,6 +44,11 @@
   compare the first build with an earlier one.
 - `add` prints its line once the results are durable. If that line can't be printed, or the merge
   after it fails, it exits with 3, and the results are still stored.
+- If `add` seals its results but can't save the marker, it exits with 3 and prints no line. Queries
+  see those results, and the next add or merge marks them.
+- If several runs of batches are missing, only the oldest is named.
+- An `add` with no results doesn't look at the store, so it reports no loss or damage.
+- Anyone who may write in the store's folder can replace the marker, whoever saved it last.
 - A query that meets damage partway may have printed some lines before it exits with 3.
 - A query whose output pipe is closed, as by `head`, ends quietly with 141.
 - A query or a merge opens all of its files at once. If merges keep failing until there are more than

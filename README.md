@@ -50,17 +50,34 @@ shuffled.
 
 ## The files
 A sealed file never changes, and is named for the batches that it holds, as 000001-000009.streaks
-is. src/sealed.stet and src/block.stet give the format. A gap in the numbers is reported as a
-missing file. If someone deletes the newest, the store reads as it did before those batches, and
-their numbers are given out again.
+is. Beside them is a marker, newest-batch, which records the newest batch's number. src/sealed.stet,
+src/block.stet and src/marker.stet give the formats. If the names leave a gap or stop short of the
+marker, a file is reported as missing, and nothing is answered or changed until it's put back. A
+store with no marker, as earlier versions wrote, gets one from its next add of results or merge.
 
-So never copy a backup over a sound file. If its name has been taken, name it for the next free
+Never copy a backup over a sound file. If its name has been taken, name it for the next free
 batch. Files whose numbers overlap are all read. If some cover all of another's, as they may after a
 killed merge, the next add or merge combines every file under one more number. Until then, `check`
-leaves the covered ones out of the store's size.
+leaves the covered ones out of the store's size. It never counts the marker.
 
-If a file is damaged and there's no backup, delete it. If that leaves a gap, rename the next one so
-that its numbers cover it. Then add the lost results again.
+### Carrying on with no backup
+1. Delete any sealed file that's damaged.
+2. If batches are reported as missing, rename a file next to them so that its numbers cover them. For
+   `none has batch 4-5`, 000001-000003.streaks becomes 000001-000005.streaks. If no sealed file is
+   left, delete newest-batch instead.
+3. Add the lost results again. Until then, answers leave them out.
+
+If newest-batch is damaged, delete it, and run `merge` to make another.
+
+### Losses that can't be noticed
+- The marker's own, since the store then looks like an earlier version's. That loses no results.
+- The newest files', while there's no marker. So if the whole folder is lost or emptied, it looks
+  like a store that was never made.
+- That of files which are newer than the marker. They're left by an add that was stopped before it
+  reported, by an earlier version, or by putting an old marker back. Nor is it noticed if the whole
+  folder is replaced by an older copy.
+- That of a file whose numbers are all in other files' names. It only has results of its own if files
+  were renamed or copied in by hand, so run `merge` after doing that.
 
 ## What's proved
 The proofs cover every input, but don't say that a call finishes.
@@ -121,6 +138,9 @@ saves its bytes is only tested, and so is what `add` and `merge` hand to that lo
   sets off.
 - That adds and merges survive a kill, a power cut, a failing disk and each other, in simulation, and
   that a merge clears away what a killed one left.
-- That damage is reported: each flipped bit and each cut of a small file, and some in large blocks.
+- That none of those faults makes a sound store look damaged, or lets a later loss of files hide
+  results that were reported.
+- That damage is reported: each flipped bit and each cut of a small file and of the marker, and some
+  in large blocks.
 - That the bytes on disk stay those of today's format, by examples that were worked by hand.
 - 50,000 tests on 200 builds, from several jobs at once, in test/scale.sh.

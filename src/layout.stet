@@ -1,6 +1,6 @@
 // Which files make up a store. Batches are numbered from 1 as they're sealed, and a file is named
-// for the batches that it holds. So the names show a gap where a file is missing. They don't show
-// that a file can be spared, since a number is given out again if the newest file goes missing.
+// for the batches that it holds. So where a file is missing, the names show a gap or stop short of
+// the marker. They don't show that a file can be spared, since anyone can rename or restore one.
 
 // The batches from `first` to `last`.
 pub data Span { first: Int, last: Int } where 1 <= first <= last
@@ -62,8 +62,9 @@ pub spec fn is_unbroken(files: [Span]) -> Bool {
   }
 }
 
-pub fn arrange(files: [Span]) -> Layout {
-  claim if succeeds { result.is_whole() }
+// `marked` is a batch that the store is known to have had, or 0.
+pub fn arrange(files: [Span], marked: Int) -> Layout {
+  claim if succeeds { result.is_whole() and marked <= newest_batch(result.live) }
 
   // No file is left out, or made up.
   claim if succeeds {
@@ -76,8 +77,8 @@ pub fn arrange(files: [Span]) -> Layout {
 
   // It only refuses a store in which a batch is really missing.
   claim if fails MissingBatches(gap) {
-    (every file in files { not file.holds(gap.span.first) })
-      and any file in files { gap.span.first < file.first }
+    (every file in files { file.last < gap.span.first or gap.span.last < file.first })
+      and (gap.span.last == marked or any file in files { gap.span.last + 1 == file.first })
   }
 
   in_order = files.sorted_by(file => (file.first, -file.last))
@@ -92,6 +93,10 @@ pub fn arrange(files: [Span]) -> Layout {
     }
 
     if file.last > newest { live.push(file) }
+  }
+
+  if newest_batch(live) < marked {
+    fail MissingBatches { span: Span { first: newest_batch(live) + 1, last: marked } }
   }
 
   Layout { covered: files.filter(file => not live.has(file)), live }

@@ -140,11 +140,11 @@ test "a damaged or missing file is reported" with scenarios {
   })
 }
 
-// Every command that needs the store.
-const store_commands: List<Text> = [
-  "db history a", "db build 1", "db began a", "db began", "db flips", "db check", "db merge",
-  "db add late",
+const queries: List<Text> = [
+  "db history a", "db build 1", "db began a", "db began", "db flips", "db check",
 ]
+
+const store_commands: List<Text> = queries + ["db merge", "db add late"]
 
 fn files_on_disk() -> Map<Text, List<u8>> { scenarios.main_host().edit_disk(disk => disk.files) }
 
@@ -173,6 +173,52 @@ test "the loss of every sealed file is reported" with scenarios {
     for build in 1..=9 { _ = printed("db add", "{build} passed a\n") }
     remove_file("db/000001-000009.streaks")
     expect_store_refused("a sealed file is missing: none has batch 1-9")
+  })
+}
+
+test "with no backup, a store carries on once a file is renamed, or the marker is deleted"
+    with scenarios {
+  with_tool(() => {
+    for file in ["nightly", "late", "rerun"] { _ = printed("db add {file}") }
+    for name in ["000002-000002", "000003-000003"] { remove_file("db/{name}.streaks") }
+    expect_store_refused("a sealed file is missing: none has batch 2-3")
+    if each(false, true) {
+      kept = read_file_bytes("db/000001-000001.streaks") else panic("it was just added")
+      write_file("db/000001-000003.streaks", kept)
+      remove_file("db/000001-000001.streaks")
+    } else {
+      remove_file("db/newest-batch")
+    }
+
+    _ = printed("db add late rerun")
+    expect printed("db history a") == "1-3 passed\n4 not-run\n5 mixed\n6 failed\n"
+  })
+}
+
+test "a store with no marker opens, and gets one from its next add or merge" with scenarios {
+  with_tool(() => {
+    (batches, command, newest_file, lost) = each(
+      (1, "db add late", "000002-000002", "2"),
+      (1, "db merge", "000001-000001", "1"),
+      (2, "db merge", "000001-000002", "1-2"),
+    )
+    for _ in 0..batches { _ = printed("db add nightly") }
+    remove_file("db/newest-batch")
+    before = files_on_disk()
+    for query in queries + ["db add"] { _ = printed(query) }
+    expect files_on_disk() == before
+
+    _ = printed(command)
+    remove_file("db/{newest_file}.streaks")
+    expect_store_refused("a sealed file is missing: none has batch {lost}")
+  })
+}
+
+test "a damaged marker is reported" with scenarios {
+  with_tool(() => {
+    _ = printed("db add nightly")
+    write_file("db/newest-batch", each("", "something else altogether"))
+    expect_store_refused("\"db/newest-batch\" is damaged")
   })
 }
 
@@ -216,14 +262,17 @@ test "damage in a later block stops each command that needs it, and loses no fil
 
 const reads: List<Text> = ["db history a", "db history b", "db history c"]
 
+// An add or a merge that's run again may take one more batch number, which the marker then has.
+const renumbered: List<Text> = ["db/newest-batch"]
+
 test "whatever fails, a store's first batch is added whole or not at all" with scenarios {
-  with_tool(() => check_all_or_nothing("db add nightly", reads: reads))
+  with_tool(() => check_all_or_nothing("db add nightly", reads: reads, ignored_files: renumbered))
 }
 
 test "whatever fails, a later batch is added whole or not at all" with scenarios {
   with_tool(() => {
     _ = printed("db add nightly")
-    check_all_or_nothing("db add late rerun", reads: reads)
+    check_all_or_nothing("db add late rerun", reads: reads, ignored_files: renumbered)
   })
 }
 
@@ -235,7 +284,7 @@ fn add_eight_batches() {
 test "whatever fails, a batch that sets off a merge loses nothing" with scenarios {
   with_tool(() => {
     add_eight_batches()
-    check_all_or_nothing("db add late rerun", reads: reads)
+    check_all_or_nothing("db add late rerun", reads: reads, ignored_files: renumbered)
   })
 }
 
@@ -270,7 +319,7 @@ test "whatever fails, a merge that spares an old file loses nothing" with scenar
   with_tool(() => {
     _ = printed("db add", two_blocks())
     for build in 2..=8 { _ = printed("db add", "{build} passed a\n") }
-    check_all_or_nothing("db add late rerun", reads: reads)
+    check_all_or_nothing("db add late rerun", reads: reads, ignored_files: renumbered)
   })
 }
 
@@ -296,7 +345,15 @@ test "whatever fails, a merge of a file that was put back loses nothing" with sc
     kept = read_file_bytes("backup/000001-000001.streaks") else panic("it was just added")
     write_file("db/000001-000002.streaks", kept)
     expect printed("db history a") == "1-3 passed\n4 not-run\n5 mixed\n"
-    check_all_or_nothing("db merge", reads: reads)
+    check_all_or_nothing("db merge", reads: reads, ignored_files: renumbered)
+  })
+}
+
+test "whatever fails, a store that's being given a marker stays sound" with scenarios {
+  with_tool(() => {
+    for _ in 0..each(1, 2) { _ = printed("db add nightly") }
+    remove_file("db/newest-batch")
+    check_all_or_nothing("db merge", reads: reads + ["db check"], ignored_files: renumbered)
   })
 }
 

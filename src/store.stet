@@ -8,6 +8,7 @@ import file_changes
 import io
 import ./history { Build, Entry, History, merge }
 import ./layout { Layout, MergePlan, Span }
+import ./marker
 import ./outcome { Outcome, combine }
 import ./sealed { Contents }
 
@@ -15,7 +16,14 @@ pub type NoResults {}
 
 // Seals entries, which are in the order of their tests' names, as the next batch.
 pub fn add(folder: Path, take entries: List<Entry>) {
-  claim never uses files except [files.read, io.make_folders, io.lock, io.sync, sealed.write]
+  claim never uses files except [
+    files.read,
+    io.make_folders,
+    io.lock,
+    io.sync,
+    sealed.write,
+    marker.raise,
+  ]
   claim if succeeds { sealed.write returned _ }
   claim before read_layout(_) { has_settled(folder) }
 
@@ -32,6 +40,7 @@ pub fn add(folder: Path, take entries: List<Entry>) {
   batch = layout.next_batch(settled_layout(folder).live)
   entries.reverse()
   sealed.write(path_of(folder, Span { first: batch, last: batch }), next: () => entries.pop())
+  marker.raise(folder, batch)
 }
 
 pub type Extent = if_due | everything
@@ -44,6 +53,7 @@ pub fn compact(folder: Path, extent: Extent) {
     io.lock,
     io.sync,
     sealed.write,
+    marker.raise,
     io.remove,
     file_changes.remove_temps,
   ]
@@ -77,7 +87,10 @@ pub fn compact(folder: Path, extent: Extent) {
   if found.plan_merge(count) is some(plan) {
     var entries = open_files(folder, plan.sources).scan()
     sealed.write(path_of(folder, plan.target), next: () => entries.next())
+    marker.raise(folder, plan.target.last)
     for span in plan.sources { io.remove(path_of(folder, span), durable: false) }
+  } else {
+    marker.raise(folder, layout.newest_batch(found.live))
   }
 
   _ = file_changes.remove_temps(folder)
@@ -123,7 +136,8 @@ fn read_layout(folder: Path) -> Layout {
       and every span in result.live { names.has(span.file_name()) and not result.covered.has(span) }
   }
 
-  layout.arrange(io.list_names(folder).filter_map(name => Span.of_file(name)))
+  files = io.list_names(folder).filter_map(name => Span.of_file(name))
+  layout.arrange(files, marked: marker.load(folder))
 }
 
 fn path_of(folder: Path, span: Span) -> Path { "{folder}/{span.file_name()}" }

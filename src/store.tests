@@ -41,7 +41,7 @@ test "a merge leaves one file with the same histories, and spares other people's
   add_overlapping_batches()
   Fs.files["db/notes.txt"] = []
   compact("db", :everything)
-  expect io.list_names("db") == ["000001-000003.streaks", "notes.txt"]
+  expect io.list_names("db") == ["000001-000003.streaks", "newest-batch", "notes.txt"]
   expect open("db").scan().list() == merged_batches()
 }
 
@@ -49,7 +49,7 @@ test "a merge that's due leaves a large old file as it is" {
   add("db", [entry("a", "PF".repeat(200))])
   for build in 400..408 { add("db", [entry("a", ".".repeat(build) + "s")]) }
   compact("db", :if_due)
-  expect io.list_names("db") == ["000001-000001.streaks", "000002-000009.streaks"]
+  expect io.list_names("db") == ["000001-000001.streaks", "000002-000009.streaks", "newest-batch"]
   expect open("db").find("a") == drawn("PF".repeat(200) + "s".repeat(8))
 }
 
@@ -88,7 +88,7 @@ test "builds on which nothing changes take no more room" {
   for build in 0..100 {
     add("db", [entry("a", ".".repeat(build) + "P")])
     compact("db", :if_due)
-    expect io.list_names("db").size <= 8
+    expect io.list_names("db").count(name => name != "newest-batch") <= 8
     if build is 9 | 99 {
       compact("db", :everything)
       sizes.push(open("db").check().bytes)
@@ -128,9 +128,9 @@ test "the next merge clears away what a killed one left" {
   add_overlapping_batches()
   seal_and_get_killed("000001-000003.streaks", merged_batches())
   _ = file_changes.create_temp("db")
-  expect io.list_names("db").size == 5
+  expect io.list_names("db").size == 6
   compact("db", :if_due)
-  expect io.list_names("db") == ["000001-000004.streaks"]
+  expect io.list_names("db") == ["000001-000004.streaks", "newest-batch"]
   expect open("db").scan().list() == merged_batches()
 }
 
@@ -138,6 +138,8 @@ test "results that were added while a file was away survive its return" {
   add_overlapping_batches()
   compact("db", :everything)
   io.rename("db/000001-000003.streaks", "backup")
+  expect add("db", [entry("e", "F")]) fails layout.MissingBatches { .. }
+  io.remove("db/newest-batch")
   add("db", [entry("e", "F")])
   io.rename("backup", "db/000001-000003.streaks")
 
@@ -162,6 +164,17 @@ test "damage in a covered file is reported too" {
   expect open("db").check() fails sealed.Damaged { file: "db/000002-000002.streaks" }
 }
 
+test "a merge that takes a new number is marked before it removes a file" {
+  add("db", [entry("a", "F")])
+  seal_and_get_killed("000001-000002.streaks", [entry("b", "F")])
+  io.sync("db")
+  _ = finishes(:power_cut(each(0..=20), each(0..4)), () => compact("db", :everything))
+  expect has_tests(["a", "b"])
+  if io.exists("db/000001-000003.streaks") {
+    expect_no_silent_loss(["000001-000003.streaks"], ["a", "b"])
+  }
+}
+
 type BatchNumber = Int where 1 <= it <= 12
 
 test "however the files' numbers overlap, every result in them is read and kept" (
@@ -183,12 +196,14 @@ test "however the files' numbers overlap, every result in them is read and kept"
   expect open("db").scan().list() == entries
   compact("db", extent)
   expect open("db").scan().list() == entries
-  expect io.list_names("db").size <= if extent == :everything { 1 } else { 8 }
+  expect io.list_names("db").count(name => name != "newest-batch")
+    <= if extent == :everything { 1 } else { 8 }
 }
 
 type Write = add | merge(Extent)
 type Changes = Int where 0 <= it <= 20  // how many changes to the disk come before a fault
-type Fault = power_cut(Changes, seed: u8) | failed_change(Changes)
+type Fault = power_cut(Changes, seed: Size) | failed_change(Changes)
+type Steps = List<(Write, Fault?)> where it.size <= 20
 
 // Returns true if the work got to its end.
 fn finishes<E>(fault: Fault?, work: fn() fails E | io.Error) -> Bool {
@@ -202,7 +217,10 @@ fn finishes<E>(fault: Fault?, work: fn() fails E | io.Error) -> Bool {
   has_finished
 }
 
-fn has_tests(tests: [Text]) -> Bool { tests.all(test => open("db").find(test) == drawn("F")) }
+fn has_tests(tests: [Text]) -> Bool {
+  snapshot = open("db")
+  tests.all(test => snapshot.find(test) == drawn("F"))
+}
 
 fn expect_no_silent_loss(lost: [Text], reported: [Text]) {
   for name in lost { io.rename("db/{name}", "./{name}") }
@@ -211,7 +229,7 @@ fn expect_no_silent_loss(lost: [Text], reported: [Text]) {
 }
 
 test "whatever writers did, reported results are all there unless a file is reported as lost" (
-  steps: List<(Write, Fault?)>,
+  steps: Steps,
 ) {
   // Each batch has a test of its own.
   add("db", [entry("first", "F")])

@@ -16,7 +16,7 @@ printf '3 passed a\n5 passed a\n' | expect_output 'added 2 results of 1 test\n' 
 expect_output '1-3 passed\n4 not-run\n5 mixed\n' history a
 expect_output 'mixed a\n' build 5
 expect_output '' merge
-[ "$(ls -A db)" = 000001-000002.streaks ]
+[ "$(ls -A db)" = "$(printf '000001-000002.streaks\nnewest-batch')" ]
 expect_output '1-3 passed\n4 not-run\n5 mixed\n' history a
 
 # A name is looked up by its bytes. The runtime spells an argument's byte 0xff as U+10FEFF, and

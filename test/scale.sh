@@ -37,7 +37,7 @@ for _ in 1 2 3 4 5 6 7 8 9 10; do
   "$PROGRAM" db merge
 done
 for job in $jobs; do wait "$job"; done
-[ "$(ls -A db | wc -l)" -le 8 ]
+[ "$(ls -A db | grep -cvx newest-batch)" -le 8 ]
 
 expect_answers() {
   expect_output '1-200 passed\n' history suite_250::case_25000

@@ -102,9 +102,13 @@ These stop at the encoder and the scan. The short loop in `sealed.write` that fe
 saves its bytes is only tested, and so is what `add` and `merge` hand to that loop.
 
 **Writing and removing**
-- A query opens every sealed file in the folder, and their names cover every batch up to the newest.
-  A gap among those names is only reported if there is one. Every name that the store gives a file is
-  read back as the same batches.
+- A query opens every sealed file in the folder, and their names cover every batch up to the newest,
+  and up to the marker's. Batches are only reported as missing if no name has them. Every name that the
+  store gives a file is read back as the same batches.
+- An add raises the marker to its batch before it succeeds, and a merge to its new file's last batch
+  before it removes anything. It's only raised to a batch whose file has been saved, and never lowered.
+  It decodes as the batch that was encoded, and one that can't be read or decoded is never taken for a
+  missing one. The three lines that save its bytes are only tested.
 - A new batch is numbered after all the others. A merged file never takes another's name, and of the
   batches so far, it's named for just those of the files that were opened for it.
 - A sealed file is only removed by a merge that opened it, and only once that merge has been saved.

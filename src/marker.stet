@@ -11,9 +11,17 @@ import ./sealed { Damaged }
 const file_name = "newest-batch"
 const file_size = 8 + 4
 
+fn path_in(folder: Path) -> Path { "{folder}/{file_name}" }
+
 // Returns 0 if there's no marker, as in a new store or one from before there were markers.
 pub fn load(folder: Path) -> Int {
-  path: Path = "{folder}/{file_name}"
+  // One that's damaged or can't be read is never taken for a missing one.
+  claim if succeeds {
+    (last io.read(path_in(folder), _) returned bytes and decode(bytes) == result)
+      or (io.read(path_in(folder), _) failed io.Error { reason: :missing, .. } and result == 0)
+  }
+
+  path = path_in(folder)
   damage = Damaged { file: path.display() }
   bytes = io.read(path, max_bytes: file_size) catch problem {
     match problem.reason {
@@ -28,6 +36,12 @@ pub fn load(folder: Path) -> Int {
 
 // The caller holds the store's lock, and has made the batch's file durable.
 pub fn raise(folder: Path, batch: Int) {
+  claim before save(_, _) { last load(folder) returned marked and marked < batch }
+  claim if succeeds {
+    (last load(folder) returned marked and batch <= marked)
+      or (last save(folder, bytes) returned _ and decode(bytes) == batch)
+  }
+
   if load(folder) < batch { save(folder, encode(batch)) }
 }
 

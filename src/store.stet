@@ -35,6 +35,10 @@ pub fn add(folder: Path, take entries: List<Entry>) {
     }
   }
 
+  // The batch is marked before it counts as added, but not before it's been saved.
+  claim before marker.raise(_, marked) { has_sealed(folder, marked) }
+  claim if succeeds { has_marked_new_file(folder) }
+
   io.make_folders(folder)
   _lock = io.lock(lock_path(folder))
   batch = layout.next_batch(settled_layout(folder).live)
@@ -75,6 +79,15 @@ pub fn compact(folder: Path, extent: Extent) {
       and last open_files(folder, spans) returned _
       and any span in spans { path == path_of(folder, span) }
   }
+
+  // The marker is never ahead of the files, nor behind one that has become the only copy.
+  claim before marker.raise(_, marked) {
+    has_sealed(folder, marked)
+      or (last read_layout(folder) returned found and marked == layout.newest_batch(found.live))
+  }
+
+  claim before io.remove(_, _) { has_marked_new_file(folder) }
+  claim if succeeds { marker.raise(folder, _) returned _ }
 
   _lock = lock_existing(folder, shared: false)
   found = settled_layout(folder)
@@ -120,6 +133,16 @@ spec fn has_settled(folder: Path) -> Bool {
     and after io.lock(_, _, _) returned _ { io.sync(folder) returned _ }
 }
 
+// A file that ends with this batch has been saved.
+spec fn has_sealed(folder: Path, batch: Int) -> Bool {
+  last sealed.write(path, _, _) returned _
+    and any span: Span { span.last == batch and path == path_of(folder, span) }
+}
+
+spec fn has_marked_new_file(folder: Path) -> Bool {
+  last marker.raise(folder, marked) returned _ and has_sealed(folder, marked)
+}
+
 fn read_layout(folder: Path) -> Layout {
   // No sealed file in the folder is overlooked.
   claim if succeeds {
@@ -129,6 +152,7 @@ fn read_layout(folder: Path) -> Layout {
   }
 
   claim if succeeds { result.is_whole() }
+  claim if succeeds { reaches_marker(folder, result) }
 
   // The live files are really there, and are never taken for covered ones.
   claim if succeeds {
@@ -138,6 +162,10 @@ fn read_layout(folder: Path) -> Layout {
 
   files = io.list_names(folder).filter_map(name => Span.of_file(name))
   layout.arrange(files, marked: marker.load(folder))
+}
+
+spec fn reaches_marker(folder: Path, found: Layout) -> Bool {
+  last marker.load(folder) returned marked and marked <= layout.newest_batch(found.live)
 }
 
 fn path_of(folder: Path, span: Span) -> Path { "{folder}/{span.file_name()}" }
@@ -154,6 +182,10 @@ pub fn open(folder: Path) -> Snapshot {
     last io.list_names(folder) returned names and every name in names {
       if Span.of_file(name) returns some(span) { spans.has(span) }
     }
+  }
+
+  claim if succeeds {
+    last read_layout(folder) returned found and reaches_marker(folder, found)
   }
 
   _lock = lock_existing(folder, shared: true)

@@ -129,6 +129,40 @@ test "a name may start with a dash, and can't control the terminal" with scenari
   })
 }
 
+test "a name that isn't safe to print is quoted, and is found by that spelling" with scenarios {
+  with_tool(() => {
+    results = "1 passed a\tb\n2 failed a\tb\n1 failed a\u{1b}b\n2 passed a\u{1b}b\n2 passed a b\n"
+      + "2 failed \"q\" c\\d\n2 passed t[\\n] \"é\"\n2 skipped z\u{202e}y\n"
+    expect printed("db add", results) == "added 8 results of 6 tests\n"
+    lines = [
+      `failed "\"q\" c\\d"`,
+      `failed "a\u{9}b"`,
+      `passed "a\u{1b}b"`,
+      `passed a b`,
+      `passed t[\n] "é"`,
+      `skipped "z\u{202e}y"`,
+    ]
+    expect printed("db build 2") == lines.join("\n") + "\n"
+    expect printed(each(`db history '"a\u{1b}b"'`, "db history 'a\u{1b}b'"))
+      == "1 failed\n2 passed\n"
+    expect printed(`db began '"q" c\d'`)
+      == `began at or before build 2, last seen at 2: "\"q\" c\\d"` + "\n"
+    expect run_command(`db history '"a b"'`) == complaint(1, `no test is named ""a b""`)
+  })
+}
+
+test "a file that an earlier version wrote is read, and its names are quoted" with scenarios {
+  with_tool(() => {
+    write_file(
+      "db/000001-000001.streaks",
+      "\0\u{6}old\t14\u{3}\0\0\u{2}\0\u{3}\0\u{f}%pAK\u{6}old\t14\u{c}\0\0\0\0\0\0\0y2\0nSTREAKS1",
+    )
+    expect printed("db flips") == `1 "old\u{9}14"` + "\n"
+    expect printed("db add", "1 passed a\n") == "added 1 result of 1 test\n"
+    expect printed("db check") == "2 tests, 5 streaks, 2 files, 82 bytes\n"
+  })
+}
+
 test "a damaged or missing file is reported" with scenarios {
   with_tool(() => {
     _ = printed("db add nightly")

@@ -1,4 +1,5 @@
 // These tests run the real main on a simulated machine.
+import printf
 import server/scenarios {
   CommandResult, check_all_or_nothing, check_concurrent, read_file_bytes, remove_file, run_command,
   start_command, write_file,
@@ -148,6 +149,45 @@ test "a name that isn't safe to print is quoted, and is found by that spelling" 
     expect printed(`db began '"q" c\d'`)
       == `began at or before build 2, last seen at 2: "\"q\" c\\d"` + "\n"
     expect run_command(`db history '"a b"'`) == complaint(1, `no test is named ""a b""`)
+  })
+}
+
+// Characters that aren't safe to print, and text that could be mistaken for a spelling of them.
+table Piece   | text: Str {
+  letter      | "a"
+  accented    | "é"
+  quote       | `"`
+  backslash   | `\`
+  brace       | "}"
+  replacement | "\u{fffd}"
+  spelled     | `\u{1b}`
+  quoted      | `"\u{1b}"`
+  null        | "\0"
+  tab         | "a\ta"
+  escape      | "\u{1b}"
+  c1_control  | "\u{9b}"
+  direction   | "\u{202e}"
+}
+
+type Names = List<(Piece, List<Piece>)> where 1 <= it.size <= 12
+
+test "no two tests print alike, and a printed name is safe and finds its test" (drawn: Names)
+    with scenarios {
+  names = Set.of(drawn.map(((first, rest)) => first.text + rest.map(piece => piece.text).join("")))
+    .keys()
+    .sorted()
+  with_tool(() => {
+    // Each test fails on a build of its own.
+    _ = printed("db add", List.filled_by(names.size, at => "{at} failed {names[at]}\n").join(""))
+    listing = printed("db build {names.size}")
+    shown = listing.lines().map(line => line.trim_prefix("not-run "))
+    expect shown.size == names.size
+    for at, name in shown {
+      expect not shown[..at].has(name)
+      expect printf.replace_control_chars(name) == name
+      expect printed("db history '{name}'") == "{at} failed\n"
+      expect printed("db began '{name}'").ends_with("last seen at {at}: {name}\n")
+    }
   })
 }
 

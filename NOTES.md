@@ -11,9 +11,6 @@
 - **Are builds numbered without gaps?** Taken as yes. An unused number counts as an untested build, so
   it widens a failure's range and splits every test's streak. With only even numbers, 200 builds of
   50,000 passing tests take 40 MB. The alternative is to keep a list of the builds that exist.
-- **Should a printed name be exact?** Taken as no, to keep terminals safe. Names that differ only in a
-  control character, such as a tab, print alike, and a query doesn't find them by what's printed. The
-  alternatives are to escape such names, or to refuse them.
 
 ## Rules that must always hold
 1. Every test's outcome on every build is what was reported for it, whatever order the results
@@ -30,13 +27,16 @@
 8. Once `add` has reported results, losing any sealed file that they depend on is reported, and never
    read as a shorter history. README.md lists the losses that can't be noticed.
 9. A kill, a power cut or a failing disk never makes a sound store look damaged.
+10. No two tests print alike, a printed name finds its test, and no name can control a terminal.
 
 ## Other rules that a user would notice
 - A build is a whole number from 0 to 2^63 - 1. A number that no test ran on counts as untested.
 - One bad line refuses the whole batch. So does a last line with no newline, since half a name could
   pass for another test's. Blank lines are ignored, and input with no results stores nothing.
 - A line ends with LF or CR LF. A CR inside a name is part of it, and a byte-order mark is refused.
-- Names are UTF-8, and are compared byte by byte. Control characters in them are printed as U+FFFD.
+- Names are UTF-8, and are compared byte by byte.
+- What a TEST argument means doesn't depend on the store. `"a\u{9}b"` means a, tab, b, even if there's
+  no such test and another has just that spelling as its name.
 - A result can't be taken back. A test that failed the last time it ran is failing until it passes.
 - If a test never passed before its failure, the start is given as "at or before" the first failure,
   unless that's build 0.

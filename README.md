@@ -43,6 +43,12 @@ The exit code is 1 for bad input or an unknown test or store, 2 for a bad comman
 damaged store or a failing disk. Commands may run at the same time, and it's always safe to add the
 same results again.
 
+A name is printed in double quotes if it begins with one, or has a character that could control a
+terminal. Inside the quotes, such a character is written as in `"a\u{1b}b"`, a double quote as `\"`
+and a backslash as `\\`. A TEST that's exactly how a name is printed means that name, and any other
+is taken as it stands. Put `--` before one that looks like an option, such as `--help`. Lines of
+input are never unquoted.
+
 With 50,000 tests and 1,100 builds, of which one test in a hundred was flaky, the merged store took
 770 KB. Adding a build took about 50 ms, a query about one test 2 ms, and one about all tests 30 ms.
 One batch of 50 million results took 6 s and 21 MB in order, or 15 s and 620 MB with its builds

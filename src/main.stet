@@ -10,6 +10,7 @@ import ./failure
 import ./flips { Ranked }
 import ./history { Build, Entry }
 import ./layout
+import ./names
 import ./report
 import ./sealed
 import ./store
@@ -146,9 +147,9 @@ fn print_ranking(folder: Path, options: Flips) {
 // The runtime escapes some of an argument's bytes, and a stored name has none escaped.
 fn entry_named(folder: Path, argument: Str) -> Entry {
   snapshot = store.open(folder)
-  bytes = system.raw_name_bytes(argument)
-  if bytes.utf8() is some(test) and snapshot.find(test) is some(history) {
-    return Entry { test, history }
+  if system.raw_name_bytes(argument).into_text() is some(spelling) {
+    test = names.meant_by(spelling)
+    if snapshot.find(test) is some(history) { return Entry { test, history } }
   }
 
   fail Refused { message: "no test is named \"{argument}\"" }

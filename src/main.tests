@@ -126,7 +126,7 @@ test "a name may start with a dash, and can't control the terminal" with scenari
   with_tool(() => {
     _ = printed("db add", "0 passed -x y\n0 failed a\u{1b}[2J\n")
     expect printed("db history '-x y'") == "0 passed\n"
-    expect printed("db build 0") == "passed -x y\nfailed a\u{fffd}[2J\n"
+    expect printed("db build 0") == "passed -x y\n" + `failed "a\u{1b}[2J"` + "\n"
   })
 }
 
@@ -149,6 +149,22 @@ test "a name that isn't safe to print is quoted, and is found by that spelling" 
     expect printed(`db began '"q" c\d'`)
       == `began at or before build 2, last seen at 2: "\"q\" c\\d"` + "\n"
     expect run_command(`db history '"a b"'`) == complaint(1, `no test is named ""a b""`)
+  })
+}
+
+test "a printed name never stands for a test that's only spelled like it" with scenarios {
+  with_tool(() => {
+    _ = printed("db add", `1 passed "a\u{9}b"` + "\n")
+    expect run_command(`db history '"a\u{9}b"'`) == complaint(1, `no test is named ""a\u{9}b""`)
+    expect printed(`db began '"\"a\\u{9}b\""'`) == `not failing: "\"a\\u{9}b\""` + "\n"
+  })
+}
+
+test "a name that looks like an option is found after --" with scenarios {
+  with_tool(() => {
+    name = each("--help", "--at", "--")
+    _ = printed("db add", "1 passed {name}\n")
+    expect printed("db began -- {name}") == "not failing: {name}\n"
   })
 }
 

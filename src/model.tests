@@ -8,6 +8,7 @@ import ./main
 // file has up to three, and which tests share one varies from file to file.
 table Test   | start: Str | is_long: Bool {  // in the order of their names
   short      | "a"        | false
+  tabbed     | "a\tb"     | false
   spaced     | "a b"      | false
   long       | "a b"      | true
   grave      | "è"        | false
@@ -17,6 +18,10 @@ table Test   | start: Str | is_long: Bool {  // in the order of their names
 
 fn Test.text(self) -> Text {
   if @is_long { @start + "x".repeat(16 << 10) } else { @start }
+}
+
+fn Test.shown(self) -> Text {
+  if self == :tabbed { `"a\u{9}b"` } else { @text() }
 }
 
 const max_build = Int.max_value()
@@ -34,7 +39,7 @@ type Step = add(Result, List<Result>) | merge
 
 // The values of the options, each of which may be left out.
 data Question { one: Place?, other: Place?, top: Top? }
-type Top = Int where 1 <= it <= 6
+type Top = Int where 1 <= it <= 7
 
 fn Result.build(self) -> Int { builds_that_run[@place] }
 
@@ -124,7 +129,7 @@ fn expect_answers(results: [Result], question: Question) {
 
   var on_build = "", began = "", ranking = List<(Int, Text)>(), test_count = 0, streak_count = 0
   for test in Test.all {
-    name = test.text()
+    name = test.shown()
     if not results.any(one => one.test == test) {
       expect run_command("db history '{name}'").exit_code == 1
       expect run_command("db began '{name}'").exit_code == 1

@@ -1,8 +1,8 @@
 // The lines that the queries print. Names come last, as they do in the input.
-import printf
 import ./failure { Failure }
 import ./flips { Ranked }
 import ./history { Build, Entry, History }
+import ./names
 import ./store { Summary }
 
 // A line for each streak, from the test's first result to its last.
@@ -17,7 +17,7 @@ pub fn streak_lines(history: History) -> Text {
 }
 
 pub fn outcome_line(entry: Entry, build: Build) -> Text {
-  "{entry.history.outcome_on(build).word} {name_text(entry.test)}\n"
+  "{entry.history.outcome_on(build).word} {names.printed(entry.test)}\n"
 }
 
 pub fn failure_line(test: Str, failure: Failure) -> Text {
@@ -29,13 +29,13 @@ pub fn failure_line(test: Str, failure: Failure) -> Text {
     "in builds {failure.earliest}-{failure.first_seen}"
   }
 
-  "began {start}, last seen at {failure.last_seen}: {name_text(test)}\n"
+  "began {start}, last seen at {failure.last_seen}: {names.printed(test)}\n"
 }
 
-pub fn not_failing_line(test: Str) -> Text { "not failing: {name_text(test)}\n" }
+pub fn not_failing_line(test: Str) -> Text { "not failing: {names.printed(test)}\n" }
 
 pub fn ranking_lines(ranking: [Ranked]) -> Text {
-  ranking.map(ranked => "{ranked.flips} {name_text(ranked.test)}\n").join("")
+  ranking.map(ranked => "{ranked.flips} {names.printed(ranked.test)}\n").join("")
 }
 
 pub fn summary_line(summary: Summary) -> Text {
@@ -48,6 +48,3 @@ pub fn summary_line(summary: Summary) -> Text {
 pub fn range_text(first: Int, last: Int) -> Text {
   if first == last { "{first}" } else { "{first}-{last}" }
 }
-
-// Anyone who can add a test chooses its name, so it mustn't be able to control a terminal.
-fn name_text(test: Str) -> Text { printf.replace_control_chars(test) }

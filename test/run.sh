@@ -24,7 +24,8 @@ expect_output '1-3 passed\n4 not-run\n5 mixed\n' history a
 private_use=$(printf 'b\364\217\273\277')
 echo "0 failed $private_use" | expect_output 'added 1 result of 1 test\n' add
 expect_output '0 failed\n' history "$private_use"
-expect_output 'began at build 0, last seen at 0: b\357\277\275\n' began "$private_use"
+expect_output 'began at build 0, last seen at 0: "b\\u{10feff}"\n' began "$private_use"
+expect_output '0 failed\n' history '"b\u{10feff}"'
 status=0
 "$PROGRAM" db history "$(printf 'b\377')" 2> complaint || status=$?
 [ $status = 1 ]

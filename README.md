@@ -135,6 +135,12 @@ saves its bytes is only tested, and so is what `add` and `merge` hand to that lo
 - A ranking is in order of flips and then of names. It has as many tests as were asked for, if there
   are that many, repeats none, and leaves out none that should come before one that it shows.
 
+**Names**
+- A name is spelled as described above, with no character that Stet's library calls unsafe to print:
+  controls, line and paragraph separators, direction marks and its stand-ins for invalid bytes.
+- That spelling reads back as the same name, so no two names share one. Any other text stands for
+  itself. That each query spells and reads names in this way is only tested.
+
 ## What's checked as it runs
 - The checksum of each index and block that's read, and the order of a block's names and streaks.
   CRC-32C finds accidents. It misses about one random change in four billion, and any deliberate one.

@@ -1,16 +1,7 @@
 # Notes
 
 ## Open questions about the spec
-- **Does a mixed build end a failure?** Taken as no. The test did fail there, so a mixed build can
-  begin a failure or carry one on. Only a build on which the test just passed ends it.
-- **How many flips is a mixed build?** The order of its runs isn't known, so the count is the fewest
-  flips that could explain the results. Passed, mixed, failed is 1. Passed, mixed, passed is 2.
-- **Is a skipped build tested?** Taken as no. It widens the range of a failure's start, and is never
-  a flip. If a test was skipped and also ran on one build, the run decides the outcome.
-- **Is "most often" a count or a rate?** Taken as a count, over the builds that are asked about.
-- **Are builds numbered without gaps?** Taken as yes. An unused number counts as an untested build, so
-  it widens a failure's range and splits every test's streak. With only even numbers, 200 builds of
-  50,000 passing tests take 40 MB. The alternative is to keep a list of the builds that exist.
+None.
 
 ## Rules that must always hold
 1. Every test's outcome on every build is what was reported for it, whatever order the results
@@ -30,7 +21,14 @@
 10. No two tests print alike, a printed name finds its test, and no name can control a terminal.
 
 ## Other rules that a user would notice
-- A build is a whole number from 0 to 2^63 - 1. A number that no test ran on counts as untested.
+- A build is a whole number from 0 to 2^63 - 1. An unused number is an untested build.
+- A mixed build doesn't end a failure. The test did fail there, so it can begin a failure or carry one
+  on. Only a build on which the test just passed ends it.
+- The count of flips is the fewest that could explain the results, since the order of a mixed build's
+  runs isn't known. Passed, mixed, failed is 1. Passed, mixed, passed is 2.
+- A skipped build is untested. It widens the range of a failure's start, and is never a flip. If a
+  test was skipped and also ran on one build, the run decides the outcome.
+- "Most often" is a count of flips over the builds that are asked about, and not a rate.
 - One bad line refuses the whole batch. So does a last line with no newline, since half a name could
   pass for another test's. Blank lines are ignored, and input with no results stores nothing.
 - A line ends with LF or CR LF. A CR inside a name is part of it, and a byte-order mark is refused.

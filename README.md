@@ -43,6 +43,10 @@ The exit code is 1 for bad input or an unknown test or store, 2 for a bad comman
 damaged store or a failing disk. Commands may run at the same time, and it's always safe to add the
 same results again.
 
+Number your builds without gaps. An unused number counts as an untested build, so it widens a
+failure's range and splits every test's streak. With only even numbers, 200 builds of 50,000 passing
+tests take 40 MB, where consecutive ones take under 1 MB.
+
 A name is printed in double quotes if it begins with one, or has a character that could control a
 terminal. Inside the quotes, such a character is written as in `"a\u{1b}b"`, a double quote as `\"`
 and a backslash as `\\`. A TEST that's exactly how a name is printed means that name, and any other
@@ -114,7 +118,7 @@ saves its bytes is only tested, and so is what `add` and `merge` hand to that lo
 - An add raises the marker to its batch before it succeeds, and a merge to its new file's last batch
   before it removes anything. It's only raised to a batch whose file has been saved, and never lowered.
   It decodes as the batch that was encoded, and one that can't be read or decoded is never taken for a
-  missing one. The three lines that save its bytes are only tested.
+  missing one. Saving its bytes is only tested.
 - A new batch is numbered after all the others. A merged file never takes another's name, and of the
   batches so far, it's named for just those of the files that were opened for it.
 - A sealed file is only removed by a merge that opened it, and only once that merge has been saved.

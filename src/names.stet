@@ -19,7 +19,9 @@ pub fn printed(name: Str) -> Text {
 }
 
 fn needs_quotes(name: Str) -> Bool {
-  name.starts_with(`"`) or name.chars.any(character => character.is_unsafe_to_print())
+  if name.starts_with(`"`) { return true }
+  if name.bytes.all(byte => byte is ' '..='~') { return false }  // Most names needn't be decoded.
+  name.chars.any(character => character.is_unsafe_to_print())
 }
 
 fn escaped(character: Char) -> Text {

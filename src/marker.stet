@@ -36,10 +36,13 @@ pub fn load(folder: Path) -> Int {
 
 // The caller holds the store's lock, and has made the batch's file durable.
 pub fn raise(folder: Path, batch: Int) {
-  claim before save(_, _) { last load(folder) returned marked and marked < batch }
+  claim never uses files except [files.read, save]
+  claim before save(_, bytes) {
+    last load(folder) returned marked and marked < batch and decode(bytes) == batch
+  }
+
   claim if succeeds {
-    (last load(folder) returned marked and batch <= marked)
-      or (last save(folder, bytes) returned _ and decode(bytes) == batch)
+    (last load(folder) returned marked and batch <= marked) or save(folder, _) returned _
   }
 
   if load(folder) < batch { save(folder, encode(batch)) }

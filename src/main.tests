@@ -160,6 +160,13 @@ test "a printed name never stands for a test that's only spelled like it" with s
   })
 }
 
+test "a tie in flips goes by the stored names, and not the printed ones" with scenarios {
+  with_tool(() => {
+    _ = printed("db add", "1 passed a\n2 failed a\n1 passed a\tb\n2 failed a\tb\n")
+    expect printed("db flips") == "1 a\n" + `1 "a\u{9}b"` + "\n"
+  })
+}
+
 test "a name that looks like an option is found after --" with scenarios {
   with_tool(() => {
     name = each("--help", "--at", "--")

@@ -127,7 +127,11 @@ fn expect_answers(results: [Result], question: Question) {
   (start, end) = (from else 0, (to else builds.size - 1) + 1)
   (from_build, to_build) = (from.map(at => builds[at]), to.map(at => builds[at]))
 
-  var on_build = "", began = "", ranking = List<(Int, Text)>(), test_count = 0, streak_count = 0
+  var on_build = ""
+  var began = ""
+  var ranking = List<(Int, Text, Text)>()
+  var test_count = 0
+  var streak_count = 0
   for test in Test.all {
     name = test.shown()
     if not results.any(one => one.test == test) {
@@ -145,7 +149,7 @@ fn expect_answers(results: [Result], question: Question) {
     on_build.add("{outcomes[start]} {name}\n")
     began.add(failure else "")
     flips = fewest_flips(outcomes[start..end])
-    if flips > 0 { ranking.push((-flips, "{flips} {name}\n")) }
+    if flips > 0 { ranking.push((-flips, test.text(), "{flips} {name}\n")) }
     test_count += 1
     streak_count += streaks.size
   }
@@ -154,7 +158,7 @@ fn expect_answers(results: [Result], question: Question) {
   expect_output("began{option("at", to_build)}", began)
   expect_output(
     "flips{option("from", from_build)}{option("to", to_build)}{option("top", question.top)}",
-    ranking.sorted().first_items(question.top else 10).map(row => row.1).join(""),
+    ranking.sorted().first_items(question.top else 10).map(row => row.2).join(""),
   )
   expect run_command("db check").stdout.starts_with(
     "{test_count.with_noun("test", "tests")}, {streak_count.with_noun("streak", "streaks")}, "

@@ -1,7 +1,12 @@
 # Notes
 
 ## Open questions about the spec
-None.
+1. Should a `stale` failure that was first seen after BASE stop a release? With a `--since` that's
+   before the window, a test can break and then stop running. The ticket puts `stale` first, so
+   `triage` counts it there and exits with 0.
+2. Should a late failure raise an alarm? If build 8's failure arrives after `triage 8` was run,
+   `triage 9` calls it `old`, though nobody saw it as new. `triage` writes nothing, so rule 13 goes by
+   the results that are stored now. README.md says how to use `untested` and `--since` for this.
 
 ## Rules that must always hold
 1. Every test's outcome on every build is what was reported for it, whatever order the results
@@ -19,6 +24,11 @@ None.
    read as a shorter history. README.md lists the losses that can't be noticed.
 9. A kill, a power cut or a failing disk never makes a sound store look damaged.
 10. No two tests print alike, a printed name finds its test, and no name can control a terminal.
+11. `triage` puts every failing test in exactly one group, and never excuses a failure with three
+    `failed` builds as flaky.
+12. A failure is never called new if it could have begun on BASE or earlier.
+13. No failure becomes old without an alarm: one that's `old` was new, maybe-new, worse or old as of
+    BASE.
 
 ## Other rules that a user would notice
 - A build is a whole number from 0 to 2^63 - 1. An unused number is an untested build.
@@ -40,6 +50,12 @@ None.
   unless that's build 0.
 - `flips` leaves out tests that never flip, and breaks ties by name. With `--from`, it doesn't
   compare the first build with an earlier one.
+- A failure's three `failed` builds needn't be in a row. Mixed builds don't count toward them, and nor
+  do those of an earlier failure.
+- If a fixed test failed again between BASE and BUILD, even on a mixed build, the fix that's printed
+  is the last one. A test that both broke and was mended after BASE isn't listed.
+- A test that was `stale` as of BASE and has passed since is `fixed`, however much it used to flip.
+- `triage` prints nothing until it has read the whole store, so damage leaves its output empty.
 - `add` prints its line once the results are durable. If that line can't be printed, or the merge
   after it fails, it exits with 3, and the results are still stored.
 - If `add` seals its results but can't save the marker, it exits with 3 and prints no line. Queries

@@ -123,6 +123,20 @@ pub fn History.within(self, first: Build, last: Build) -> History {
   kept
 }
 
+// How many of the builds from `first` to `last` have the outcome.
+pub fn History.count_builds(self, outcome: Outcome, first: Build, last: Build) -> u64 {
+  require outcome != :not_run
+
+  var count: u64 = 0
+  for at, streak in @streaks {
+    from = max(@start_of(at), first)
+    to = min(streak.last, last)
+    if from <= to and streak.outcome == outcome { count += u64(to - from) + 1 }
+  }
+
+  count
+}
+
 // Combines two histories a streak at a time, however many builds each streak has.
 pub fn merge(a: History, b: History) -> History {
   claim every build: Build { result.at(build) == combine(a.at(build), b.at(build)) }

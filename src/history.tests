@@ -39,3 +39,10 @@ test "a window cuts the streaks at its edges" {
   expect drawn("PPFF").within(3, Int.max_value()) == drawn("...F")
   expect drawn("PPFF").within(3, 2) == drawn("")
 }
+
+test "an outcome's builds are counted in a range, without being expanded" {
+  expect drawn("FFM.FPFF").count_builds(:failed, 1, 6) == 3
+  expect drawn("FFM.FPFF").count_builds(:mixed, 3, 99) == 0
+  endless = History { streaks: [Streak { last: Int.max_value(), outcome: :failed }] }
+  expect endless.count_builds(:failed, 0, Int.max_value()) == 1 << 63
+}

@@ -1,0 +1,50 @@
+// Sorts a build's failing tests into groups, to tell what it broke from what was already wrong.
+import ./failure { Failure }
+import ./flips
+import ./history { Build, History }
+
+const failed_builds_to_confirm = 3
+const flips_to_be_flaky = 3
+
+// How many build numbers a window has.
+pub type Window = Int where it >= 1
+
+// Compares `build` with `base`, which is -1 for the time before build 0.
+pub data Question { build: Build, base: Int, window: Window } where -1 <= base < build
+
+// In the order that they're printed.
+pub table Group | word: Str   | is_alarm: Bool {
+  new           | "new"       | true
+  maybe_new     | "maybe-new" | true
+  worse         | "worse"     | true
+  old           | "old"       | false
+  flaky         | "flaky"     | false
+  stale         | "stale"     | false
+}
+
+// `found` is the failure that stands at the question's build.
+fn group_of(history: History, found: Failure, question: Question) -> Group {
+  if excuse(history, found, question.build, question.window) is some(group) { return group }
+  if found.earliest > question.base { return :new }
+  if found.first_seen > question.base { return :maybe_new }
+
+  earlier = failure.as_of(history, question.base) else panic("it had been seen by then")
+  if excuse(history, earlier, question.base, question.window) is none { :old } else { :worse }
+}
+
+// The group of the failure that stands at `build`, if it's one of the two that need no base.
+fn excuse(history: History, found: Failure, build: Build, window: Window) -> Group? {
+  if found.last_seen < window_start(build, window) { return :stale }
+  if is_flaky(history, found, window) { :flaky } else { none }
+}
+
+fn is_flaky(history: History, found: Failure, window: Window) -> Bool {
+  failed_builds = history.count_builds(:failed, found.first_seen, found.last_seen)
+  if failed_builds >= failed_builds_to_confirm { return false }
+
+  first = window_start(found.last_seen, window)
+  history.count_builds(:mixed, first, found.last_seen) > 0
+    or flips.count(history.within(first, found.last_seen)) >= flips_to_be_flaky
+}
+
+fn window_start(last: Build, window: Window) -> Build { max(last - (window - 1), 0) }

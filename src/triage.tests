@@ -1,0 +1,50 @@
+import ./samples { drawn }
+
+// Asks about the picture's last build.
+fn question_for(picture: Str, since: Int?, window: Window) -> Question {
+  build = picture.size - 1
+  Question { build, base: since else (build - 1), window }
+}
+
+fn group(picture: Str, since: Int? = none, window: Window = 50) -> Group? {
+  question = question_for(picture, since, window)
+  group_of(drawn(picture), try failure.as_of(drawn(picture), question.build), question)
+}
+
+test "a failure is new only if every build that could have begun it is after the base" {
+  expect group(each("F", "PF")) == :new
+  expect group("P.sFF", since: 0) == :new
+  expect group(each(".F", "P.F", "PsF")) == :maybe_new
+  expect group("P.sFF", since: each(1, 2)) == :maybe_new
+  expect group(each("P.sFF", "PF.", "FF")) == :old
+}
+
+test "a failure is stale once it's out of the window, whatever else it is" {
+  expect group("PF..", window: 3) == :old
+  expect group(each("PF..", "PMss"), since: each(0, 2), window: 2) == :stale
+  expect group("PF", window: each(1, Int.max_value())) == :new
+}
+
+test "a mixed build or three flips in the window make a failure flaky" {
+  expect group(each("M", "PM", "MPF", "PFPF", "P.FsP.FF")) == :flaky
+  expect group("FPF") == :new
+  expect group(each("MPPF", "PFPF"), window: 4) == :flaky
+  expect group(each("MPPF", "PFPF"), window: 3) == :new
+}
+
+test "flakiness goes by the window of the build where the failure was last seen" {
+  expect group(each("MPPF...", "PFPF..."), window: 4) == :flaky
+}
+
+test "a failure's third failed build ends its excuse, and mixed or earlier ones don't count" {
+  expect group(each("MFF", "FMMMF", "FFFPFPFF")) == :flaky
+  expect group(each("MFFF", "FMF.sF", "PFPFFF")) == :worse
+  expect group("PFPFFF", since: 2) == :new
+  expect group(each("MFFFF", "FFFM")) == :old
+}
+
+test "a failure is worse when it comes back from stale, or its flips leave the window" {
+  expect group("PF..F", window: 2) == :worse
+  expect group("PF..F", window: 3) == :old
+  expect group("PFPFF", window: 4) == :worse
+}

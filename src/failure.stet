@@ -1,4 +1,4 @@
-// Where a test's failure began. A failure lasts until a build on which the test only passed.
+// Where a test's failure began and ended. It lasts until a build on which the test only passed.
 import ./history { Build, History }
 
 // It began on one of the builds from `earliest` to `first_seen`.
@@ -58,4 +58,16 @@ pub proof fn never_blames_after_a_gap(history: History, build: Build) {
   claim if as_of(history, build) is some(failure) and failure.first_seen > 0 {
     (failure.earliest == failure.first_seen) == (history.at(failure.first_seen - 1) == :passed)
   }
+}
+
+// The fix is in one of the builds from `earliest` to `first_pass`.
+pub data Fix { earliest: Build, first_pass: Build }
+
+// What ended the latest failure up to `build`. Returns none if there was none, or it still stands.
+pub fn latest_fix(history: History, build: Build) -> Fix? {
+  known = history.within(0, build)
+  streaks = known.streaks
+  since = (try streaks.find_last_where(streak => streak.outcome.has_failure())) + 1
+  untested = try streaks[since..].find_where(streak => streak.outcome == :passed)
+  Fix { earliest: known.start_of(since), first_pass: known.start_of(since + untested) }
 }

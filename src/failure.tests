@@ -25,3 +25,8 @@ test "a failure that has been mended is found by a build that it covered" {
   expect as_of(drawn("P.FFFP"), 3) == Failure { earliest: 1, first_seen: 2, last_seen: 3 }
   expect as_of(drawn("P.FFFP"), 1) is none
 }
+
+test "a fix is found from the results up to a build" {
+  expect latest_fix(drawn("PF.PPFP"), 4) == Fix { earliest: 2, first_pass: 3 }
+  expect latest_fix(drawn("PF.PPFP"), each(0, 2, 5)) is none
+}

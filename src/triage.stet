@@ -1,5 +1,5 @@
 // Sorts a build's failing tests into groups, to tell what it broke from what was already wrong.
-import ./failure { Failure }
+import ./failure { Failure, Fix }
 import ./flips
 import ./history { Build, History }
 
@@ -20,6 +20,20 @@ pub table Group | word: Str   | is_alarm: Bool {
   old           | "old"       | false
   flaky         | "flaky"     | false
   stale         | "stale"     | false
+}
+
+pub type Finding = failing(Group, Failure) | fixed(Fix)
+
+// Returns none if there's nothing to say about the test.
+fn assess(history: History, question: Question) -> Finding? {
+  if failure.as_of(history, question.build) is some(found) {
+    return :failing(group_of(history, found, question), found)
+  }
+
+  base = try Build.of(question.base)
+  earlier = try failure.as_of(history, base)
+  if excuse(history, earlier, base, question.window) == :flaky { return none }
+  :fixed(failure.latest_fix(history, question.build) else panic("the failure has ended"))
 }
 
 // `found` is the failure that stands at the question's build.

@@ -1,15 +1,16 @@
 import ./samples { drawn }
 
 // Asks about the picture's last build.
-fn question_for(picture: Str, since: Int?, window: Window) -> Question {
+fn finding(picture: Str, since: Int? = none, window: Window = 50) -> Finding? {
   build = picture.size - 1
-  Question { build, base: since else (build - 1), window }
+  assess(drawn(picture), Question { build, base: since else (build - 1), window })
 }
 
 fn group(picture: Str, since: Int? = none, window: Window = 50) -> Group? {
-  question = question_for(picture, since, window)
-  group_of(drawn(picture), try failure.as_of(drawn(picture), question.build), question)
+  if finding(picture, since, window) is some(:failing(found, _)) { found } else { none }
 }
+
+fn fixed_in(earliest: Build, first_pass: Build) -> Finding { :fixed(Fix { earliest, first_pass }) }
 
 test "a failure is new only if every build that could have begun it is after the base" {
   expect group(each("F", "PF")) == :new
@@ -47,4 +48,20 @@ test "a failure is worse when it comes back from stale, or its flips leave the w
   expect group("PF..F", window: 2) == :worse
   expect group("PF..F", window: 3) == :old
   expect group("PFPFF", window: 4) == :worse
+}
+
+test "a fix lies between the latest failure and the first pass after it" {
+  expect finding("FP") == fixed_in(1, 1)
+  expect finding("F.sP.P", since: 1) == fixed_in(1, 3)
+  expect finding(each("FPFsP", "FPM.P"), since: 0) == fixed_in(3, 4)
+}
+
+test "a test isn't fixed unless it was failing as of the base, and wasn't flaky" {
+  expect finding(each("P", "FPP", "MP", "PFPFP")) is none
+  expect finding("PFFFP", since: 0) is none
+}
+
+test "a stale test that passes is fixed, even if it was once flaky" {
+  expect finding("M..P", window: 3) is none
+  expect finding("M..P", window: 2) == fixed_in(1, 3)
 }

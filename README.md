@@ -36,12 +36,13 @@ is the store:
 | `build NUMBER` | Prints every test's outcome on a build. It's `mixed` if the test both passed and failed. |
 | `began [TEST] [--at BUILD]` | Prints where a test's failure began, or every failing test's. `--at` ignores later builds, to find a failure that has been mended. |
 | `flips [--top N] [--from BUILD] [--to BUILD]` | Prints the tests that flip most, ten by default, each after its number of flips. |
+| `triage BUILD [--since BASE] [--window N] [--all]` | Prints what's new, old, flaky and fixed on a build, as described below. |
 | `merge` | Merges all the sealed files into one. |
 | `check` | Reads every file for damage, and prints the store's size. |
 
-The exit code is 1 for bad input or an unknown test or store, 2 for a bad command line, and 3 for a
-damaged store or a failing disk. Commands may run at the same time, and it's always safe to add the
-same results again.
+The exit code is 1 for bad input or an unknown test or store, 2 for a bad command line, 3 for a
+damaged store or a failing disk, and 4 for an alarm from `triage`. Commands may run at the same time,
+and it's always safe to add the same results again.
 
 Number your builds without gaps. An unused number counts as an untested build, so it widens a
 failure's range and splits every test's streak. With only even numbers, 200 builds of 50,000 passing
@@ -57,6 +58,38 @@ With 50,000 tests and 1,100 builds, of which one test in a hundred was flaky, th
 770 KB. Adding a build took about 50 ms, a query about one test 2 ms, and one about all tests 30 ms.
 One batch of 50 million results took 6 s and 21 MB in order, or 15 s and 620 MB with its builds
 shuffled.
+
+## Triaging a build
+`triage BUILD` says whether anything has broken since BASE, which is the number before BUILD by default.
+
+    $ out/streaks db triage 6 --since 3
+    new, began in builds 4-6, last seen at 6: login
+    flaky, began at build 3, last seen at 3: search
+    1 new, 0 maybe-new, 0 worse, 0 old, 1 flaky, 0 stale, 0 fixed, 1 untested
+
+Results after BUILD are ignored. A build's window is the N build numbers that end with it, 50 by
+default. Each test that `began --at BUILD` lists goes in the first group that fits its failure:
+
+| Group | The failure |
+|-|-|
+| `stale` | was last seen before BUILD's window, as when a test is deleted. These are always counted, but only listed with `--all`. |
+| `flaky` | has fewer than three `failed` builds, and the test has a mixed build or at least three flips in the window of the build where it was last seen. |
+| `new` | must have begun after BASE. |
+| `maybe-new` | was first seen after BASE, but could have begun on it or earlier. |
+| `worse` | was flaky or stale as of BASE. |
+| `old` | is any other. |
+
+A test is `fixed` if it was failing as of BASE, wasn't flaky then, and isn't failing now. Its line
+gives the builds from just after its latest failure to the next pass, as in `fixed in builds 6-8: print`.
+The groups are printed in the order of the counts, each in the order of its names.
+
+The exit code is 4 if any test is new, maybe-new or worse, so a script can stop a release. It's 1 if no
+test ran on BUILD. A skipped test didn't run.
+
+`untested` counts the tests that ran in BUILD's window but not on BUILD, which may mean a late or lost
+job. It doesn't change the exit code, and a failure that arrives late is already `old` on the next
+build. So triage the build again once its results are in, or give `--since` the last build that was
+triaged with all of its results.
 
 ## The files
 A sealed file never changes, and is named for the batches that it holds, as 000001-000009.streaks

@@ -14,6 +14,7 @@ import ./names
 import ./report
 import ./sealed
 import ./store
+import ./triage { Question, Window }
 
 // Keeps test results as streaks, in the folder STORE.
 data Options { store: cli.File, command: Command }
@@ -24,6 +25,9 @@ type Command =
   | build(number: Build)  // print every test's outcome on one build
   | began(test: cli.AnyText?, Began)  // print where a test's failure began, or every failing test's
   | flips(Flips)  // rank the tests that flip most often
+  // print what's new, old, flaky and fixed on a build,
+  // and exit with 4 if any failure is new, maybe-new or worse
+  | triage(Triage)
   | merge  // merge all the sealed files into one
   | check  // read every file, and print the store's size
 
@@ -39,9 +43,20 @@ data Flips {
 
 type Top = Int where it >= 1
 
+data Triage {
+  build: Build,
+  since: Build?,        // compare with this build, and not the one before BUILD
+  window: Window = 50,  // look at this many builds for flaky, stale and untested tests
+  all: Bool,            // list the stale tests too
+} where (since else -1) < build, "--since isn't before BUILD"
+
 Options is cli.Cli { store as "STORE", command as "COMMAND" }
 Began is cli.Cli { at as "--at BUILD" }
 Flips is cli.Cli { top as "--top N", from as "--from BUILD", to as "--to BUILD" }
+
+Triage is cli.Cli {
+  build as "BUILD", since as "--since BASE", window as "--window N"
+}
 
 // The input or the question was at fault, and nothing was changed.
 data Refused { message: Text }
@@ -49,7 +64,8 @@ data Refused { message: Text }
 // A query, or a command that's added later, can't change a file in any other way.
 claim never uses files except [files.read, io.lock, store.add, store.compact]
 
-fn run(folder: Path, command: Command) {
+// Returns the exit code.
+fn run(folder: Path, command: Command) -> u8 {
   claim if command is not :add(_) { store.add never called }
   claim if command is not :add(_) | :merge { store.compact never called }
 
@@ -59,9 +75,12 @@ fn run(folder: Path, command: Command) {
     :build(number) => print_each_test(folder, entry => report.outcome_line(entry, number))
     :began(test, options) => print_failures(folder, test?.text(), options.at else Int.max_value())
     :flips(options) => print_ranking(folder, options)
+    :triage(options) => return print_triage(folder, options)
     :merge => store.compact(folder, :everything)
     :check => print_text(report.summary_line(store.open(folder).check()))
   }
+
+  0
 }
 
 // All of the input is read first, so that a slow or bad one holds no lock and stores nothing.
@@ -144,6 +163,18 @@ fn print_ranking(folder: Path, options: Flips) {
   print_text(report.ranking_lines(flips.rank(flaky, options.top)))
 }
 
+// Returns the exit code.
+fn print_triage(folder: Path, options: Triage) -> u8 {
+  build = options.build
+  question = Question { build, base: options.since else (build - 1), window: options.window }
+  var answer = triage.Triage.new(question)
+  for entry in store.open(folder).scan() { answer.add(entry) }
+  if not answer.has_any_run { fail Refused { message: "no test ran on build {build}" } }
+
+  print_text(report.triage_lines(answer, lists_stale: options.all))
+  if answer.has_alarm() { 4 } else { 0 }
+}
+
 // The runtime escapes some of an argument's bytes, and a stored name has none escaped.
 fn entry_named(folder: Path, argument: Str) -> Entry {
   snapshot = store.open(folder)
@@ -168,7 +199,7 @@ fn complain(exit_code: u8, message: Str) -> u8 {
 fn main() -> u8 {
   options = cli.read<Options>("streaks") catch e { return cli.report(e) }
   run(options.store.path(), options.command) catch e {
-    return match e {
+    match e {
       Refused(refusal) => complain(1, refusal.message)
       store.NoResults(_) => complain(1, "no results are stored in \"{options.store.text()}\"")
       sealed.Damaged(damage) => complain(3, "\"{damage.file}\" is damaged")
@@ -181,6 +212,4 @@ fn main() -> u8 {
       io.Error(problem) => complain(3, "{problem}")
     }
   }
-
-  0
 }

@@ -88,6 +88,150 @@ test "a query with no last build goes up to the largest" with scenarios {
   })
 }
 
+// The results of some tests, each drawn as in samples.tests.
+fn results_of(pictures: [(Str, Str)]) -> Text {
+  var lines = ""
+  for (name, picture) in pictures {
+    for build, letter in picture.bytes {
+      if letter is 'F' | 'M' { lines.add("{build} failed {name}\n") }
+      if letter is 'P' | 'M' { lines.add("{build} passed {name}\n") }
+      if letter == 's' { lines.add("{build} skipped {name}\n") }
+    }
+  }
+
+  lines
+}
+
+fn add_builds_to_triage() {
+  results = results_of([
+    ("login", ".PPPPPPPF"),
+    ("upload", ".PPPPP.sF"),
+    ("search", ".PMPPPFFF"),
+    ("export", ".PPFFFFFF"),
+    ("cart", ".PFPPPPPF"),
+    ("retry", ".PPPPPPPM"),
+    ("legacy", ".PF"),
+    ("print", ".PPPFF..P"),
+    ("timer", ".PPPPPPMP"),
+    ("a\tb", "........F"),
+    ("boot", "FPPPPPPPPs"),
+  ])
+  expect printed("db add", results) == "added 77 results of 11 tests\n"
+}
+
+fn expect_triage(arguments: Str, exit_code: Int, lines: [Str]) {
+  expect run_command("db triage {arguments}")
+    == CommandResult { exit_code, stdout: lines.join("\n") + "\n" }
+}
+
+test "triage prints the groups in order, and then their counts" with scenarios {
+  with_tool(() => {
+    add_builds_to_triage()
+    expect_triage("8", exit_code: 4, lines: [
+      "new, began at build 8, last seen at 8: login",
+      `maybe-new, began at or before build 8, last seen at 8: "a\u{9}b"`,
+      "maybe-new, began in builds 6-8, last seen at 8: upload",
+      "worse, began at build 6, last seen at 8: search",
+      "old, began at build 3, last seen at 8: export",
+      "old, began at build 2, last seen at 2: legacy",
+      "flaky, began at build 8, last seen at 8: cart",
+      "flaky, began at build 8, last seen at 8: retry",
+      "fixed in builds 6-8: print",
+      "1 new, 2 maybe-new, 1 worse, 2 old, 2 flaky, 0 stale, 1 fixed, 1 untested",
+    ])
+  })
+}
+
+test "triage takes a base and a window, and lists stale tests only with --all" with scenarios {
+  with_tool(() => {
+    add_builds_to_triage()
+    expect_triage("8 --since 5 --window 6", exit_code: 4, lines: [
+      "new, began at build 8, last seen at 8: cart",
+      "new, began at build 8, last seen at 8: login",
+      "new, began at build 6, last seen at 8: search",
+      "new, began in builds 6-8, last seen at 8: upload",
+      `maybe-new, began at or before build 8, last seen at 8: "a\u{9}b"`,
+      "old, began at build 3, last seen at 8: export",
+      "flaky, began at build 8, last seen at 8: retry",
+      "fixed in builds 6-8: print",
+      "4 new, 1 maybe-new, 0 worse, 1 old, 1 flaky, 1 stale, 1 fixed, 0 untested",
+    ])
+    expect_triage("5 --window 3 --all", exit_code: 0, lines: [
+      "old, began at build 3, last seen at 5: export",
+      "old, began at build 4, last seen at 5: print",
+      "stale, began at build 2, last seen at 2: legacy",
+      "0 new, 0 maybe-new, 0 worse, 2 old, 0 flaky, 1 stale, 0 fixed, 0 untested",
+    ])
+  })
+}
+
+test "triage ignores later results, and nothing was failing before build 0" with scenarios {
+  with_tool(() => {
+    add_builds_to_triage()
+    expect_triage("3", exit_code: 4, lines: [
+      "new, began at build 3, last seen at 3: export",
+      "old, began at build 2, last seen at 2: legacy",
+      "fixed at build 3: cart",
+      "1 new, 0 maybe-new, 0 worse, 1 old, 0 flaky, 0 stale, 1 fixed, 1 untested",
+    ])
+    expect_triage("0", exit_code: 4, lines: [
+      "new, began at build 0, last seen at 0: boot",
+      "1 new, 0 maybe-new, 0 worse, 0 old, 0 flaky, 0 stale, 0 fixed, 0 untested",
+    ])
+  })
+}
+
+test "triage refuses a build on which no test ran, and a bad base or window" with scenarios {
+  with_tool(() => {
+    expect run_command("db triage 8") == complaint(1, "no results are stored in \"db\"")
+    add_builds_to_triage()
+    for build in [9, 80] {
+      expect run_command("db triage {build}") == complaint(1, "no test ran on build {build}")
+    }
+
+    for arguments in [
+      "",
+      "-1",
+      "8 --since 8",
+      "8 --since 9",
+      "0 --since 0",
+      "0 --since -1",
+      "8 --window 0",
+      "8 --window 9223372036854775808",
+    ] {
+      outcome = run_command("db triage {arguments}")
+      expect outcome.exit_code == 2 and outcome.stdout == ""
+    }
+  })
+}
+
+test "only a new, maybe-new or worse test makes triage exit with 4" with scenarios {
+  with_tool(() => {
+    (picture, exit_code) = each(
+      ("PPPF", 4),
+      ("PP.F", 4),
+      ("MFFF", 4),
+      ("PPFF", 0),
+      ("PPPM", 0),
+      ("F...", 0),
+      ("PPFP", 0),
+    )
+    _ = printed("db add", results_of([("a", picture), ("b", "PPPP")]))
+    expect run_command("db triage 3 --window 3").exit_code == exit_code
+  })
+}
+
+test "a window has 50 builds by default, and counts have no commas" with scenarios {
+  with_tool(() => {
+    lost_job = List.filled_by(1000, number => "2 passed lost{number}\n").join("")
+    _ = printed("db add", "1 failed a\n2 failed b\n51 passed c\n" + lost_job)
+    expect_triage("51", exit_code: 0, lines: [
+      "old, began at or before build 2, last seen at 2: b",
+      "0 new, 0 maybe-new, 0 worse, 1 old, 0 flaky, 1 stale, 0 fixed, 1001 untested",
+    ])
+  })
+}
+
 test "a merge changes the files, and not the streaks" with scenarios {
   with_tool(() => {
     expect run_command("db merge") == complaint(1, "no results are stored in \"db\"")
@@ -238,7 +382,7 @@ test "a damaged or missing file is reported" with scenarios {
 }
 
 const queries: List<Text> = [
-  "db history a", "db build 1", "db began a", "db began", "db flips", "db check",
+  "db history a", "db build 1", "db began a", "db began", "db flips", "db triage 1", "db check",
 ]
 
 const store_commands: List<Text> = queries + ["db merge", "db add late"]
@@ -351,6 +495,7 @@ test "damage in a later block stops each command that needs it, and loses no fil
       expect (answers.get(at) else "").starts_with(outcome.stdout)
     }
 
+    expect run_command("db triage 5") == complaint(3, "\"db/000001-000001.streaks\" is damaged")
     expect printed("db history a") == "1-2 passed\n3-4 not-run\n5 failed\n"
     write_file("db/000001-000001.streaks", whole)
     expect commands.map(command => printed(command)) == answers

@@ -19,6 +19,8 @@ pub fn Outcome.has_pass(self) -> Bool { self is :passed | :mixed }
 
 pub fn Outcome.has_failure(self) -> Bool { self is :failed | :mixed }
 
+pub fn Outcome.has_run(self) -> Bool { self is :passed | :failed | :mixed }
+
 pub spec fn Outcome.is_untested(self) -> Bool { self is :not_run | :skipped }
 
 // The outcome of a build for which both `a` and `b` were reported.

@@ -1,9 +1,10 @@
 // The lines that the queries print. Names come last, as they do in the input.
-import ./failure { Failure }
+import ./failure { Failure, Fix }
 import ./flips { Ranked }
 import ./history { Build, Entry, History }
 import ./names
 import ./store { Summary }
+import ./triage { Group, Triage }
 
 // A line for each streak, from the test's first result to its last.
 pub fn streak_lines(history: History) -> Text {
@@ -36,6 +37,37 @@ pub fn not_failing_line(test: Str) -> Text { "not failing: {names.printed(test)}
 
 pub fn ranking_lines(ranking: [Ranked]) -> Text {
   ranking.map(ranked => "{ranked.flips} {names.printed(ranked.test)}\n").join("")
+}
+
+pub fn triage_lines(triage: Triage, lists_stale: Bool) -> Text {
+  var lines = "", counts = ""
+  for group in Group.all {
+    var count = 0
+    for row in triage.rows {
+      if row.finding is :failing(its_group, failure) and its_group == group {
+        count += 1
+        if group == :stale and not lists_stale { continue }
+        lines.add("{group.word}, {failure_line(row.test, failure)}")
+      }
+    }
+
+    counts.add("{count} {group.word}, ")
+  }
+
+  var fixed = 0
+  for row in triage.rows {
+    if row.finding is :fixed(fix) {
+      fixed += 1
+      lines.add(fix_line(row.test, fix))
+    }
+  }
+
+  lines + "{counts}{fixed} fixed, {triage.untested} untested\n"
+}
+
+fn fix_line(test: Str, fix: Fix) -> Text {
+  place = if fix.earliest == fix.first_pass { "at build" } else { "in builds" }
+  "fixed {place} {range_text(fix.earliest, fix.first_pass)}: {names.printed(test)}\n"
 }
 
 pub fn summary_line(summary: Summary) -> Text {

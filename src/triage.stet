@@ -1,7 +1,7 @@
 // Sorts a build's failing tests into groups, to tell what it broke from what was already wrong.
 import ./failure { Failure, Fix }
 import ./flips
-import ./history { Build, History }
+import ./history { Build, Entry, History }
 
 const failed_builds_to_confirm = 3
 const flips_to_be_flaky = 3
@@ -23,6 +23,35 @@ pub table Group | word: Str   | is_alarm: Bool {
 }
 
 pub type Finding = failing(Group, Failure) | fixed(Fix)
+
+pub data Row { test: Text, finding: Finding }
+
+// The answer for the tests that have been added, in their order.
+pub type Triage {
+  question: Question,
+  pub readonly rows: List<Row> = [],
+  pub readonly untested: Int = 0,
+  pub readonly has_any_run: Bool = false,
+}
+
+pub fn Triage.new(question: Question) -> Triage { Triage { question } }
+
+pub fn Triage.add(edit self, entry: Entry) {
+  if assess(entry.history, @question) is some(finding) {
+    @rows.push(Row { test: entry.test, finding })
+  }
+
+  build = @question.build
+  if entry.history.outcome_on(build).has_run() {
+    @has_any_run = true
+  } else if ran_between(entry.history, window_start(build, @question.window), build) {
+    @untested += 1
+  }
+}
+
+pub fn Triage.has_alarm(self) -> Bool {
+  @rows.any(row => row.finding is :failing(group, _) and group.is_alarm)
+}
 
 // Returns none if there's nothing to say about the test.
 fn assess(history: History, question: Question) -> Finding? {
@@ -59,6 +88,10 @@ fn is_flaky(history: History, found: Failure, window: Window) -> Bool {
   first = window_start(found.last_seen, window)
   history.count_builds(:mixed, first, found.last_seen) > 0
     or flips.count(history.within(first, found.last_seen)) >= flips_to_be_flaky
+}
+
+fn ran_between(history: History, first: Build, last: Build) -> Bool {
+  history.within(first, last).streaks.any(streak => streak.outcome.has_run())
 }
 
 fn window_start(last: Build, window: Window) -> Build { max(last - (window - 1), 0) }

@@ -38,8 +38,25 @@ data Result { test: Test, place: RunPlace, verdict: Verdict }
 type Step = add(Result, List<Result>) | merge
 
 // The values of the options, each of which may be left out.
-data Question { one: Place?, other: Place?, top: Top? }
+data Question { one: Place?, other: Place?, top: Top?, window: WindowPlace?, lists_all: Bool }
 type Top = Int where 1 <= it <= 7
+
+// Some of these reach just across a gap, and some stop just short.
+const windows: List<Int> = [
+  1,
+  2,
+  3,
+  4,
+  130,
+  131,
+  132,
+  134,
+  max_build - 135,
+  max_build - 2,
+  max_build,
+]
+
+type WindowPlace = Int where 0 <= it < 11  // in `windows`
 
 fn Result.build(self) -> Int { builds_that_run[@place] }
 
@@ -74,7 +91,8 @@ fn streak_lines(outcomes: [Text]) -> List<Text> {
   lines
 }
 
-fn began_line(outcomes: [Text], name: Str) -> Text? {
+// The last build that passed, or -1, and those that have had a failure since.
+fn since_last_pass(outcomes: [Text]) -> (Int, List<Int>) {
   var last_pass = -1, failures = List<Int>()
   for at, outcome in outcomes {
     if outcome is "failed" | "mixed" { failures.push(builds[at]) }
@@ -84,6 +102,11 @@ fn began_line(outcomes: [Text], name: Str) -> Text? {
     }
   }
 
+  (last_pass, failures)
+}
+
+fn began_line(outcomes: [Text], name: Str) -> Text? {
+  (last_pass, failures) = since_last_pass(outcomes)
   first = try failures.first()
   suspect = last_pass + 1
   ending = "{first}, last seen at {failures[failures.size - 1]}: {name}\n"
@@ -113,12 +136,85 @@ fn fewest_flips(outcomes: [Text]) -> Int {
   min(passing, failing)
 }
 
+// The outcomes of the builds after `after`, up to `last`.
+fn between(outcomes: [Text], after: Int, last: Int) -> [Text] {
+  outcomes[builds.count(build => build <= after)..builds.count(build => build <= last)]
+}
+
+fn has_run(outcomes: [Text]) -> Bool {
+  outcomes.any(outcome => outcome is "passed" | "failed" | "mixed")
+}
+
+fn group_at(outcomes: [Text], build: Int, base: Int, window: Int) -> Text? {
+  (last_pass, failures) = since_last_pass(between(outcomes, -1, build))
+  last_seen = try failures.last()
+  if build - last_seen >= window { return "stale" }
+
+  failed = between(outcomes, last_pass, build).count(outcome => outcome == "failed")
+  recent = between(outcomes, last_seen - window, last_seen)
+  if failed < 3 and (recent.has("mixed") or fewest_flips(recent) >= 3) { return "flaky" }
+  if last_pass >= base { return "new" }
+  if failures[0] > base { return "maybe-new" }
+  if group_at(outcomes, base, -1, window) is some("flaky" | "stale") { "worse" } else { "old" }
+}
+
+// The test's group and its line, if it has them.
+fn triage_row(outcomes: [Text], name: Str, build: Int, base: Int, window: Int) -> (Text, Text)? {
+  known = between(outcomes, -1, build)
+  if group_at(outcomes, build, base, window) is some(group) {
+    return (group, "{group}, {try began_line(known, name)}")
+  }
+
+  if group_at(outcomes, base, -1, window) is none | some("flaky") { return none }
+  var at = try known.find_last_where(outcome => outcome is "failed" | "mixed")
+  first = builds[at] + 1
+  while known[at] != "passed" { at += 1 }
+  place = if first == builds[at] { "at build {first}" } else { "in builds {first}-{builds[at]}" }
+  ("fixed", "fixed {place}: {name}\n")
+}
+
 fn expect_output(arguments: Str, expected: Str) {
   expect run_command("db {arguments}") == CommandResult { stdout: expected }
 }
 
 fn option(name: Str, value: Int?) -> Text {
   if value is some(number) { " --{name} {number}" } else { "" }
+}
+
+fn expect_triage(results: [Result], build: Int, since: Int?, question: Question) {
+  given_window = question.window.map(at => windows[at])
+  all = if question.lists_all { " --all" } else { "" }
+  answer =
+    run_command("db triage {build}{option("since", since)}{option("window", given_window)}{all}")
+  (base, window) = (since else (build - 1), given_window else 50)
+  if base >= build {
+    expect answer.exit_code == 2 and answer.stdout == ""
+    return
+  }
+
+  if not results.any(one => one.build() == build and one.verdict != :skipped) {
+    expect answer
+      == CommandResult { exit_code: 1, stderr: "streaks: no test ran on build {build}\n" }
+    return
+  }
+
+  var rows = List<(Text, Text)>(), untested = 0
+  for test in Test.all {
+    outcomes = outcomes_of(results, test)
+    if triage_row(outcomes, test.shown(), build, base, window) is some(row) { rows.push(row) }
+    if has_run(between(outcomes, build - 1, build)) { continue }
+    if has_run(between(outcomes, build - window, build)) { untested += 1 }
+  }
+
+  var listing = "", counts = ""
+  for group in "new maybe-new worse old flaky stale fixed".words() {
+    lines = rows.filter(row => row.0 == group).map(row => row.1)
+    if group != "stale" or question.lists_all { listing.add(lines.join("")) }
+    counts.add("{lines.size} {group}, ")
+  }
+
+  exit_code = if rows.any(row => row.0 is "new" | "maybe-new" | "worse") { 4 } else { 0 }
+  expect answer == CommandResult { exit_code, stdout: "{listing}{counts}{untested} untested\n" }
 }
 
 fn expect_answers(results: [Result], question: Question) {
@@ -160,6 +256,7 @@ fn expect_answers(results: [Result], question: Question) {
     "flips{option("from", from_build)}{option("to", to_build)}{option("top", question.top)}",
     ranking.sorted().first_items(question.top else 10).map(row => row.2).join(""),
   )
+  expect_triage(results, builds[end - 1], from_build, question)
   expect run_command("db check").stdout.starts_with(
     "{test_count.with_noun("test", "tests")}, {streak_count.with_noun("streak", "streaks")}, "
   )
@@ -202,6 +299,39 @@ test "they still match after the merges that adds set off" (seed: u64, question:
       add_batch(batch)
       results.extend(batch)
       if count is 8 | 9 | 18 { expect_answers(results, question) }
+    }
+  })
+}
+
+// It takes a result on most builds for a test to be flaky by its flips, or to get worse.
+test "triage matches the model's on every build of busy histories" (seed: u64, question: Question)
+    with scenarios {
+  scenarios.run(main.main, autostart: false, () => {
+    reports: List<List<Verdict>> = [
+      [],
+      [:skipped],
+      [:passed],
+      [:passed],
+      [:failed],
+      [:failed],
+      [:failed],
+      [:passed, :failed],
+    ]
+    var results = List<Result>(), rng = random.new(seed)
+    for test in Test.all.filter(test => not test.is_long) {
+      for place in 0..builds_that_run.size {
+        for verdict in reports[rng.below(reports.size)] {
+          results.push(Result { test, place, verdict })
+        }
+      }
+    }
+
+    add_batch(results)
+    for at, build in builds {
+      expect_triage(results, build, none, question)
+      if at > 0 {
+        expect_triage(results, build, builds[rng.below(at)], question)
+      }
     }
   })
 }

@@ -44,6 +44,15 @@ expect_answers() {
   expect_output '1-150 passed\n151-153 not-run\n154-200 failed\n' history suite_000::case_7
   expect_output 'began in builds 151-154, last seen at 200: suite_000::case_7\n' began
   expect_output '199 suite_499::case_49999\n1 suite_000::case_7\n' flips
+  old='old, began in builds 151-154, last seen at 199: suite_000::case_7\n'
+  flaky='flaky, began at build 199, last seen at 199: suite_499::case_49999\n'
+  counts='0 new, 0 maybe-new, 0 worse, 1 old, 1 flaky, 0 stale, 0 fixed, 0 untested\n'
+  expect_output "$old$flaky$counts" triage 199
+  expect_output "$old$flaky$counts" triage 199 --window 9223372036854775807
+  status=0
+  "$PROGRAM" db triage 200 --since 150 > out || status=$?
+  [ $status = 4 ]
+  grep -qx 'new, began in builds 151-154, last seen at 200: suite_000::case_7' out
 }
 
 expect_answers

@@ -65,9 +65,36 @@ pub data Fix { earliest: Build, first_pass: Build }
 
 // What ended the latest failure up to `build`. Returns none if there was none, or it still stands.
 pub fn latest_fix(history: History, build: Build) -> Fix? {
+  claim if result is some(fix) { is_latest_fix(history, fix, build) }
+
+  // Every failure either stands or has been fixed.
+  claim if result is none and as_of(history, build) is none {
+    every earlier in 0..=build { not history.at(earlier).has_failure() }
+  }
+
   known = history.within(0, build)
   streaks = known.streaks
   since = (try streaks.find_last_where(streak => streak.outcome.has_failure())) + 1
+  spec last_seen = streaks[since - 1].last
+  prove known.at(last_seen).has_failure()
+  prove every later in last_seen + 1..=build { not known.at(later).has_failure() }
+  prove every later in last_seen..=build {
+    if known.at(later) == :passed {
+      any streak in streaks[since..] { streak.outcome == :passed }
+    }
+  }
+
   untested = try streaks[since..].find_where(streak => streak.outcome == :passed)
+  prove known.at(known.start_of(since + untested)) == :passed
   Fix { earliest: known.start_of(since), first_pass: known.start_of(since + untested) }
+}
+
+// The range runs from just after a failure to a pass, over only untested builds, and the test
+// hasn't failed again up to `now`.
+pub spec fn is_latest_fix(history: History, fix: Fix, now: Int) -> Bool {
+  1 <= fix.earliest <= fix.first_pass <= now
+    and history.at(fix.earliest - 1).has_failure()
+    and history.at(fix.first_pass) == :passed
+    and (every build in fix.earliest..fix.first_pass { history.at(build).is_untested() })
+    and every build in fix.first_pass..=now { not history.at(build).has_failure() }
 }

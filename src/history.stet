@@ -127,14 +127,55 @@ pub fn History.within(self, first: Build, last: Build) -> History {
 pub fn History.count_builds(self, outcome: Outcome, first: Build, last: Build) -> u64 {
   require outcome != :not_run
 
+  claim Int(result) == @builds_with(outcome, first, last)
+
   var count: u64 = 0
   for at, streak in @streaks {
+    invariant Int(count) == @builds_with(outcome, first, min(end_of(@streaks[..at]), last))
+
     from = max(@start_of(at), first)
     to = min(streak.last, last)
+    proof counts_across(self, outcome, first, from, to, streak.outcome)
     if from <= to and streak.outcome == outcome { count += u64(to - from) + 1 }
   }
 
+  proof counts_across(self, outcome, first, max(end_of(@streaks) + 1, first), last, :not_run)
   count
+}
+
+// The same count, a build at a time.
+pub spec fn History.builds_with(self, outcome: Outcome, first: Int, last: Int) -> Int {
+  claim 0 <= result <= max(last - first + 1, 0)
+  claim (result > 0) == any build in first..=last { @at(build) == outcome }
+  decreases max(last - first + 1, 0)
+
+  if last < first {
+    0
+  } else {
+    @builds_with(outcome, first, last - 1) + Int(@at(last) == outcome)
+  }
+}
+
+// Builds in a row that are `alike` either all count, or none does.
+proof fn counts_across(
+  history: History,
+  outcome: Outcome,
+  first: Int,
+  from: Int,
+  to: Int,
+  alike: Outcome,
+) {
+  require first <= from, every build in from..=to { history.at(build) == alike }
+
+  claim if from <= to {
+    history.builds_with(outcome, first, to)
+      == history.builds_with(outcome, first, from - 1)
+        + if alike == outcome { to - from + 1 } else { 0 }
+  }
+
+  decreases max(to - from, 0)
+
+  if from < to { counts_across(history, outcome, first, from, to - 1, alike) }
 }
 
 // Combines two histories a streak at a time, however many builds each streak has.

@@ -57,7 +57,7 @@ input are never unquoted.
 With 50,000 tests and 1,100 builds, of which one test in a hundred was flaky, the merged store took
 770 KB. Adding a build took about 50 ms, a query about one test 2 ms, and one about all tests 30 ms.
 One batch of 50 million results took 6 s and 21 MB in order, or 15 s and 620 MB with its builds
-shuffled.
+shuffled. `triage` takes no longer than `began` and `flips` together, even with the largest window.
 
 ## Triaging a build
 `triage BUILD` says whether anything has broken since BASE, which is the number before BUILD by default.
@@ -171,6 +171,20 @@ saves its bytes is only tested, and so is what `add` and `merge` hand to that lo
   the builds has fewer, and one has just that many.
 - A ranking is in order of flips and then of names. It has as many tests as were asked for, if there
   are that many, repeats none, and leaves out none that should come before one that it shows.
+
+**Triage,** from histories in memory
+- Every failing test is in exactly one group, the first that fits. A test is fixed, or counts as
+  untested, just as described above. A fix's range runs from just after the latest failure to the next
+  pass.
+- A failure with three `failed` builds is never flaky.
+- A failure is only new if the test passed on BASE or later, or if BUILD is 0.
+- An old failure was new, maybe-new, worse or old as of BASE, given the same results and the same N.
+- If a test is `failed` on BUILD, and was never failed or mixed before, it's new or maybe-new.
+- A triage that succeeds gives the code 4 if any test is new, maybe-new or worse, and otherwise 0. Its
+  report isn't printed if the store couldn't be opened, or a test couldn't be read.
+
+Feeding it each stored test, refusing a build on which none ran, and printing and counting the groups'
+lines are only tested.
 
 **Names**
 - A name is spelled as described above, with no character that Stet's library calls unsafe to print:

@@ -165,6 +165,15 @@ fn print_ranking(folder: Path, options: Flips) {
 
 // Returns the exit code.
 fn print_triage(folder: Path, options: Triage) -> u8 {
+  // A store that couldn't be read to its end never looks like a clean build.
+  claim before print_text(_) {
+    store.open(folder) returned _ and store.Scan.next never failed
+  }
+
+  claim if succeeds {
+    last triage.Triage.has_alarm returned has_alarm and result == if has_alarm { 4 } else { 0 }
+  }
+
   build = options.build
   question = Question { build, base: options.since else (build - 1), window: options.window }
   var answer = triage.Triage.new(question)

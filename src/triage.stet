@@ -1,7 +1,9 @@
 // Sorts a build's failing tests into groups, to tell what it broke from what was already wrong.
+part triage_guarantees
+
 import ./failure { Failure, Fix }
 import ./flips
-import ./history { Build, Entry, History }
+import ./history { Build, Entry, History, end_of }
 
 const failed_builds_to_confirm = 3
 const flips_to_be_flaky = 3
@@ -34,7 +36,12 @@ pub type Triage {
   pub readonly has_any_run: Bool = false,
 }
 
-pub fn Triage.new(question: Question) -> Triage { Triage { question } }
+pub fn Triage.new(question: Question) -> Triage {
+  claim result.question == question
+  claim result.rows.is_empty() and result.untested == 0 and not result.has_any_run
+
+  Triage { question }
+}
 
 pub fn Triage.add(edit self, entry: Entry) {
   claim @question == old @question

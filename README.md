@@ -57,7 +57,7 @@ input are never unquoted.
 With 50,000 tests and 1,100 builds, of which one test in a hundred was flaky, the merged store took
 770 KB. Adding a build took about 50 ms, a query about one test 2 ms, and one about all tests 30 ms.
 One batch of 50 million results took 6 s and 21 MB in order, or 15 s and 620 MB with its builds
-shuffled. `triage` takes no longer than `began` and `flips` together, even with the largest window.
+shuffled. `triage` takes about as long as `began` and `flips` together, even with the largest window.
 
 ## Triaging a build
 `triage BUILD` says whether anything has broken since BASE, which is the number before BUILD by default.

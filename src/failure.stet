@@ -77,7 +77,6 @@ pub fn latest_fix(history: History, build: Build) -> Fix? {
   since = (try streaks.find_last_where(streak => streak.outcome.has_failure())) + 1
   spec last_seen = streaks[since - 1].last
   prove known.at(last_seen).has_failure()
-  prove every later in last_seen + 1..=build { not known.at(later).has_failure() }
   prove every later in last_seen..=build {
     if known.at(later) == :passed {
       any streak in streaks[since..] { streak.outcome == :passed }

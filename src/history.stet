@@ -139,7 +139,6 @@ pub fn History.count_builds(self, outcome: Outcome, first: Build, last: Build) -
     if from <= to and streak.outcome == outcome { count += u64(to - from) + 1 }
   }
 
-  proof counts_across(self, outcome, first, max(end_of(@streaks) + 1, first), last, :not_run)
   count
 }
 

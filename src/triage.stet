@@ -3,7 +3,7 @@ part triage_guarantees
 
 import ./failure { Failure, Fix }
 import ./flips
-import ./history { Build, Entry, History, end_of }
+import ./history { Build, Entry, History }
 
 const failed_builds_to_confirm = 3
 const flips_to_be_flaky = 3

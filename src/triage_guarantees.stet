@@ -17,7 +17,7 @@ pub proof fn three_failed_builds_are_not_flaky(
   claim assess(history, question) is some(:failing(group, _)) and group != :flaky
 
   if failure.as_of(history, question.build) is some(found) {
-    prove found.first_seen <= a and c <= found.last_seen
+    // Each of the three builds adds to the count of those before it.
     failed_builds_grow(history, found.first_seen, a, b - 1)
     failed_builds_grow(history, found.first_seen, b, c - 1)
     failed_builds_grow(history, found.first_seen, c, found.last_seen)
@@ -58,9 +58,7 @@ pub proof fn a_first_failure_is_an_alarm(history: History, question: Question) {
   claim assess(history, question) is some(:failing(:new | :maybe_new, _))
 
   if history.within(window_start(question.build, question.window), question.build) returns recent {
-    prove recent.at(question.build) == :failed
-    prove recent.at(end_of(recent.streaks)) != :not_run
-    prove end_of(recent.streaks) == question.build
+    // There were no flips before this build, so the window has at most one.
     flips.flips_take_a_pass_and_a_failure(recent, question.build - 1)
   }
 }

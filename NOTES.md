@@ -1,12 +1,11 @@
 # Notes
 
 ## Open questions about the spec
-1. Should a `stale` failure that was first seen after BASE stop a release? With a `--since` that's
-   before the window, a test can break and then stop running. The ticket puts `stale` first, so
-   `triage` counts it there and exits with 0.
-2. Should a late failure raise an alarm? If build 8's failure arrives after `triage 8` was run,
-   `triage 9` calls it `old`, though nobody saw it as new. `triage` writes nothing, so rule 13 goes by
-   the results that are stored now. README.md says how to use `untested` and `--since` for this.
+1. May `--trim` print two tests alike? The ticket takes PREFIX off every name that has it, so
+   `--trim t/` would print both `t/a` and `a` as `a`. Rule 10 outranks that, so `t/a` keeps its PREFIX
+   if another stored test is printed as `a`, even one that isn't in this answer.
+2. Should a name that's just PREFIX be printed as nothing? Its line would have no name to find the
+   test by, so it's printed whole.
 
 ## Rules that must always hold
 1. Every test's outcome on every build is what was reported for it, whatever order the results
@@ -28,7 +27,9 @@
     `failed` builds as flaky.
 12. A failure is never called new if it could have begun on BASE or earlier.
 13. No failure becomes old without an alarm: one that's `old` was new, maybe-new, worse or old as of
-    BASE.
+    BASE. This goes by the results that are stored now.
+14. `--trim` changes only how names are written. An answer has the same tests in the same order, with
+    the same builds and counts.
 
 ## Other rules that a user would notice
 - A build is a whole number from 0 to 2^63 - 1. An unused number is an untested build.
@@ -43,8 +44,10 @@
   pass for another test's. Blank lines are ignored, and input with no results stores nothing.
 - A line ends with LF or CR LF. A CR inside a name is part of it, and a byte-order mark is refused.
 - Names are UTF-8, and are compared byte by byte.
-- What a TEST argument means doesn't depend on the store. `"a\u{9}b"` means a, tab, b, even if there's
-  no such test and another has just that spelling as its name.
+- How a TEST argument is unquoted doesn't depend on the store. `"a\u{9}b"` means a, tab, b, even if
+  there's no such test and another has just that spelling as its name.
+- No name begins with a PREFIX that isn't UTF-8, so `--trim` never cuts a character in two.
+- The message for an unknown test gives TEST as it was typed, without adding PREFIX.
 - A result can't be taken back. A test that failed the last time it ran is failing until it passes.
 - If a test never passed before its failure, the start is given as "at or before" the first failure,
   unless that's build 0.

@@ -84,12 +84,13 @@ gives the builds from just after its latest failure to the next pass, as in `fix
 The groups are printed in the order of the counts, each in the order of its names.
 
 The exit code is 4 if any test is new, maybe-new or worse, so a script can stop a release. It's 1 if no
-test ran on BUILD. A skipped test didn't run.
+test ran on BUILD. A skipped test didn't run. A stale failure never stops a release, even if it was
+first seen after BASE, since a deleted test can never pass.
 
 `untested` counts the tests that ran in BUILD's window but not on BUILD, which may mean a late or lost
-job. It doesn't change the exit code, and a failure that arrives late is already `old` on the next
-build. So triage the build again once its results are in, or give `--since` the last build that was
-triaged with all of its results.
+job. It doesn't change the exit code. A late failure is judged by the results that are stored now, so
+it can be `old` on the next build, though nobody saw an alarm. So triage the build again once its
+results are in, or give `--since` the last build that was triaged with all of its results.
 
 ## The files
 A sealed file never changes, and is named for the batches that it holds, as 000001-000009.streaks

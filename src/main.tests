@@ -221,6 +221,27 @@ test "only a new, maybe-new or worse test makes triage exit with 4" with scenari
   })
 }
 
+test "a stale failure raises no alarm, even if it was first seen after the base" with scenarios {
+  with_tool(() => {
+    _ = printed("db add", results_of([("a", "PF"), ("b", "PPPP")]))
+    expect_triage("3 --since 0 --window 2", exit_code: 0, lines: [
+      "0 new, 0 maybe-new, 0 worse, 0 old, 0 flaky, 1 stale, 0 fixed, 0 untested",
+    ])
+  })
+}
+
+test "a late failure is judged by the results that are stored now" with scenarios {
+  with_tool(() => {
+    _ = printed("db add", results_of([("a", "P"), ("b", "PP")]))
+    expect run_command("db triage 1").exit_code == 0
+    _ = printed("db add", results_of([("a", ".FF"), ("b", "..P")]))
+    expect_triage("2", exit_code: 0, lines: [
+      "old, began at build 1, last seen at 2: a",
+      "0 new, 0 maybe-new, 0 worse, 1 old, 0 flaky, 0 stale, 0 fixed, 0 untested",
+    ])
+  })
+}
+
 test "a window has 50 builds by default, and counts have no commas" with scenarios {
   with_tool(() => {
     lost_job = List.filled_by(1000, number => "2 passed lost{number}\n").join("")

@@ -4,7 +4,7 @@
 //     index  = for each block: its size (LEB128), its CRC-32C, its last name (after its size)
 //     footer = the index's size in 8 bytes, the index's CRC-32C, "STREAKS1"
 //
-// Numbers of a fixed width are little-endian. A reader holds the index and one block in memory.
+// Numbers of a fixed width are little-endian. A scan holds the index and one block in memory.
 part sealed_contents
 
 import crc
@@ -104,12 +104,14 @@ fn checksum_of(bytes: [u8]) -> u32 { crc.crc32c(0, bytes) }
 
 data IndexRow { offset: Size, size: Size, checksum: u32, last_test: Text }
 
-// `unread` is the rest of the block that `next` is in, from last to first.
+// `unread` is the rest of the block that `next` is in, from last to first. `names` has the names in
+// each block that `has` has read.
 pub type Reader {
   file: io.File,
   index: List<IndexRow>,
   next_block: Size = 0,
   unread: List<Entry> = [],
+  names: Map<Int, List<Text>> = Map(),
 }
 
 pub fn open(path: Path) -> Reader {
@@ -249,6 +251,15 @@ pub fn Reader.find(self, test: Str) -> History? {
   if at == @index.size { return none }
   entries = @read_block(at)
   entries.first_where(entry => entry.test == test)?.history
+}
+
+// However many tests it's asked about, it reads no block twice.
+pub fn Reader.has(edit self, test: Str) -> Bool {
+  at = @index.partition_point(row => row.last_test < test)
+  if at == @index.size { return false }
+  if not @names.has(at) { @names[at] = @read_block(at).map(entry => entry.test) }
+  names = @names.get(at) else panic("the block has been read")
+  names.get(names.partition_point(name => name < test)) == test
 }
 
 pub fn Reader.next(edit self) -> Entry? {

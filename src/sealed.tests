@@ -41,12 +41,27 @@ test "every test is read in order and found by name, whatever the size of a bloc
   seal(entries, block_size)
   expect read_all() == entries
 
-  reader = open("file")
+  var reader = open("file")
   expect reader.find("") is none
+  expect not reader.has("")
   for entry in entries {
     expect reader.find(entry.test) == entry.history
     expect reader.find("{entry.test}!") is none
+    expect reader.has(entry.test)
+    expect not reader.has("{entry.test}!")
   }
+}
+
+test "asking whether a test is there reads no block twice, and reports damage" {
+  seal(sample(), 20)
+  var reader = open("file")
+  expect reader.has("net.listen")
+
+  // From here on, any block that's read is damaged.
+  for edit byte in Fs.files["file"] { byte ^= 1 }
+  expect reader.has("net.dial")
+  expect not reader.has("net.e")
+  expect reader.has("parse") fails Damaged { file: "file" }
 }
 
 test "an entry that's far larger than a block reads back, and damage in it is reported" {

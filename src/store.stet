@@ -327,6 +327,15 @@ pub Scan is Iterator {
   }
 }
 
+// Whether any result was added for the test, wherever the scan has got to.
+pub fn Scan.has(edit self, test: Str) -> Bool {
+  for edit reader in @readers {
+    if reader.has(test) { return true }
+  }
+
+  false
+}
+
 // Moves a reader past `test`, and returns its history if the file has one.
 inline fn take_test(edit head: Entry?, edit reader: sealed.Reader, test: Str) -> History? {
   claim reader.name() == (old reader).name()

@@ -25,6 +25,17 @@ test "streaks are stitched across files" {
   expect snapshot.scan().list() == merged_batches()
 }
 
+test "a scan knows which tests are stored, both behind it and ahead, and keeps its place" {
+  add_overlapping_batches()
+  var scan = open("db").scan()
+  add("db", [entry("e", "P")])
+  for expected in merged_batches() {
+    expect scan.next() == expected
+    for test in ["d", "a", "c", "b"] { expect scan.has(test) }
+    for test in ["", "bb", "e"] { expect not scan.has(test) }
+  }
+}
+
 test "a folder with no sealed file isn't a store" {
   expect open("db") fails NoResults {}
   Fs.files["db/notes.txt"] = []

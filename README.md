@@ -59,6 +59,22 @@ With 50,000 tests and 1,100 builds, of which one test in a hundred was flaky, th
 One batch of 50 million results took 6 s and 21 MB in order, or 15 s and 620 MB with its builds
 shuffled. `triage` takes about as long as `began` and `flips` together, even with the largest window.
 
+## Leaving a prefix off names
+`build`, `began`, `flips`, `triage` and `history` take `--trim PREFIX`, which leaves PREFIX off the
+front of the names in an answer:
+
+    $ out/streaks paths began --trim tests/unit/
+    began at build 2, last seen at 3: smoke/boot
+    began at build 3, last seen at 3: auth.py::login
+    began at build 2, last seen at 3: tests/web/pay.py::card
+
+- It isn't a filter, and order and ties still go by the full names.
+- PREFIX is plain text, taken as it stands. It comes off once, and what's left is quoted if need be.
+- A name is printed whole if nothing would be left of it, or if it would pass for another stored
+  test, even one that isn't in the answer. So if both `t/a` and `a` are stored, `--trim t/` changes neither.
+- `history TEST` and `began TEST` accept TEST with PREFIX or without. If it could mean two tests, it
+  means the one that's printed that way with the same `--trim`.
+
 ## Triaging a build
 `triage BUILD` says whether anything has broken since BASE, which is the number before BUILD by default.
 

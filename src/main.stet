@@ -8,21 +8,23 @@ import system
 import ./batch { Batch }
 import ./failure
 import ./flips { Ranked }
-import ./history { Build, Entry }
+import ./history { Build, Entry, History }
 import ./layout
 import ./names
 import ./report
 import ./sealed
 import ./store
 import ./triage { Question, Window }
+import ./trim
 
 // Keeps test results as streaks, in the folder STORE.
+// history, build, began, flips and triage take --trim PREFIX, to leave PREFIX off tests' names.
 data Options { store: cli.File, command: Command }
 
 type Command =
   | add(files: List<cli.File>)  // seal "BUILD OUTCOME TEST" lines, from files or standard input
-  | history(test: cli.AnyText)  // print a test's streaks
-  | build(number: Build)  // print every test's outcome on one build
+  | history(test: cli.AnyText, HistoryOptions)  // print a test's streaks
+  | build(number: Build, BuildOptions)  // print every test's outcome on one build
   | began(test: cli.AnyText?, Began)  // print where a test's failure began, or every failing test's
   | flips(Flips)  // rank the tests that flip most often
   // print what's new, old, flaky and fixed on a build,
@@ -31,14 +33,24 @@ type Command =
   | merge  // merge all the sealed files into one
   | check  // read every file, and print the store's size
 
+data HistoryOptions {
+  trim: cli.AnyText?,  // accept TEST without PREFIX
+}
+
+data BuildOptions {
+  trim: cli.AnyText?,  // leave PREFIX off the front of names
+}
+
 data Began {
-  at: Build?,  // answer as of this build, and not the latest
+  at: Build?,          // answer as of this build, and not the latest
+  trim: cli.AnyText?,  // leave PREFIX off the front of names, and accept TEST without it
 }
 
 data Flips {
-  top: Top = 10,    // print at most this many tests
-  from: Build = 0,  // leave out the builds before this one
-  to: Build?,       // leave out the builds after this one
+  top: Top = 10,       // print at most this many tests
+  from: Build = 0,     // leave out the builds before this one
+  to: Build?,          // leave out the builds after this one
+  trim: cli.AnyText?,  // leave PREFIX off the front of names
 } where from <= (to else from), "--from is after --to"
 
 type Top = Int where it >= 1
@@ -48,14 +60,20 @@ data Triage {
   since: Build?,        // compare with this build, and not the one before BUILD
   window: Window = 50,  // look at this many builds for flaky, stale and untested tests
   all: Bool,            // list the stale tests too
+  trim: cli.AnyText?,   // leave PREFIX off the front of names
 } where (since else -1) < build, "--since isn't before BUILD"
 
 Options is cli.Cli { store as "STORE", command as "COMMAND" }
-Began is cli.Cli { at as "--at BUILD" }
-Flips is cli.Cli { top as "--top N", from as "--from BUILD", to as "--to BUILD" }
+HistoryOptions is cli.Cli { trim as "--trim PREFIX" }
+BuildOptions is cli.Cli { trim as "--trim PREFIX" }
+Began is cli.Cli { at as "--at BUILD", trim as "--trim PREFIX" }
+
+Flips is cli.Cli {
+  top as "--top N", from as "--from BUILD", to as "--to BUILD", trim as "--trim PREFIX"
+}
 
 Triage is cli.Cli {
-  build as "BUILD", since as "--since BASE", window as "--window N"
+  build as "BUILD", since as "--since BASE", window as "--window N", trim as "--trim PREFIX"
 }
 
 // The input or the question was at fault, and nothing was changed.
@@ -71,9 +89,12 @@ fn run(folder: Path, command: Command) -> u8 {
 
   match command {
     :add(files) => add_results(folder, files)
-    :history(test) => print_text(report.streak_lines(entry_named(folder, test.text()).history))
-    :build(number) => print_each_test(folder, entry => report.outcome_line(entry, number))
-    :began(test, options) => print_failures(folder, test?.text(), options.at else Int.max_value())
+    :history(test, options) => {
+      entry = entry_named(store.open(folder), test.text(), prefix_of(options.trim))
+      print_text(report.streak_lines(entry.history))
+    }
+    :build(number, options) => print_outcomes(folder, number, prefix_of(options.trim))
+    :began(test, options) => print_failures(folder, test?.text(), options)
     :flips(options) => print_ranking(folder, options)
     :triage(options) => return print_triage(folder, options)
     :merge => store.compact(folder, :everything)
@@ -137,30 +158,37 @@ fn read_results(take input: io.Reader, edit results: Batch) {
   }
 }
 
-fn print_failures(folder: Path, test: Str?, build: Build) {
-  if test is some(name) {
-    entry = entry_named(folder, name)
+fn print_outcomes(folder: Path, build: Build, prefix: Str) {
+  print_each_test(folder, prefix, history => some(history.outcome_on(build)), report.outcome_line)
+}
+
+fn print_failures(folder: Path, test: Str?, options: Began) {
+  build = options.at else Int.max_value()
+  prefix = prefix_of(options.trim)
+  if test is some(argument) {
+    snapshot = store.open(folder)
+    entry = entry_named(snapshot, argument, prefix)
+    name = trim.shortened(entry.test, prefix, other => snapshot.find(other) is not none)
     print_text(match failure.as_of(entry.history, build) {
-      some(found) => report.failure_line(entry.test, found)
-      none => report.not_failing_line(entry.test)
+      some(found) => report.failure_line(name, found)
+      none => report.not_failing_line(name)
     })
   } else {
-    print_each_test(folder, entry => match failure.as_of(entry.history, build) {
-      some(found) => report.failure_line(entry.test, found)
-      none => ""
-    })
+    print_each_test(folder, prefix, history => failure.as_of(history, build), report.failure_line)
   }
 }
 
 fn print_ranking(folder: Path, options: Flips) {
   last = options.to else Int.max_value()
-  var flaky = List<Ranked>()
-  for entry in store.open(folder).scan() {
+  var scan = store.open(folder).scan(), flaky = List<Ranked>()
+  while scan.next() is some(entry) {
     count = flips.count(entry.history.within(options.from, last))
     if count > 0 { flaky.push(Ranked { test: entry.test, flips: count }) }
   }
 
-  print_text(report.ranking_lines(flips.rank(flaky, options.top)))
+  prefix = prefix_of(options.trim)
+  ranking = flips.rank(flaky, options.top)
+  print_text(report.ranking_lines(ranking, test => short_name(test, prefix, edit scan)))
 }
 
 // Returns the exit code.
@@ -176,27 +204,49 @@ fn print_triage(folder: Path, options: Triage) -> u8 {
 
   build = options.build
   question = Question { build, base: options.since else (build - 1), window: options.window }
-  var answer = triage.Triage.new(question)
-  for entry in store.open(folder).scan() { answer.add(entry) }
+  var scan = store.open(folder).scan(), answer = triage.Triage.new(question)
+  while scan.next() is some(entry) { answer.add(entry) }
   if not answer.has_any_run { fail Refused { message: "no test ran on build {build}" } }
 
-  print_text(report.triage_lines(answer, lists_stale: options.all))
+  prefix = prefix_of(options.trim)
+  print_text(report.triage_lines(answer, options.all, test => short_name(test, prefix, edit scan)))
   if answer.has_alarm() { 4 } else { 0 }
 }
 
 // The runtime escapes some of an argument's bytes, and a stored name has none escaped.
-fn entry_named(folder: Path, argument: Str) -> Entry {
-  snapshot = store.open(folder)
-  if system.raw_name_bytes(argument).into_text() is some(spelling) {
-    test = names.meant_by(spelling)
+// Returns none if the argument isn't UTF-8.
+fn as_typed(argument: Str) -> Text? { system.raw_name_bytes(argument).into_text() }
+
+// No name begins with a prefix that isn't UTF-8, so it does what an empty one does.
+fn prefix_of(option: cli.AnyText?) -> Text { as_typed(option?.text() else "") else "" }
+
+fn entry_named(snapshot: store.Snapshot, argument: Str, prefix: Str) -> Entry {
+  if as_typed(argument) is some(spelling) {
+    test = trim.restored(names.meant_by(spelling), prefix, name => snapshot.find(name) is not none)
     if snapshot.find(test) is some(history) { return Entry { test, history } }
   }
 
   fail Refused { message: "no test is named \"{argument}\"" }
 }
 
-fn print_each_test(folder: Path, lines_for: fn(Entry) -> Text) {
-  io.with_stdout(print => for entry in store.open(folder).scan() { print(lines_for(entry)) })
+fn short_name(test: Str, prefix: Str, edit scan: store.Scan) -> Str {
+  trim.shortened(test, prefix, name => scan.has(name))
+}
+
+// Prints a line for each test that has an answer.
+fn print_each_test<T>(
+  folder: Path,
+  prefix: Str,
+  answer_for: fn(History) -> T?,
+  line_for: fn(Str, T) -> Text,
+) {
+  var scan = store.open(folder).scan()
+  io.with_stdout(
+    print => while scan.next() is some(entry) {
+      answer = answer_for(entry.history) else continue
+      print(line_for(short_name(entry.test, prefix, edit scan), answer))
+    }
+  )
 }
 
 fn print_text(text: Str) { io.with_stdout(print => print(text)) }

@@ -334,7 +334,7 @@ test "a tie in flips goes by the stored names, and not the printed ones" with sc
 
 test "a name that looks like an option is found after --" with scenarios {
   with_tool(() => {
-    name = each("--help", "--at", "--")
+    name = each("--help", "--at", "--trim", "--")
     _ = printed("db add", "1 passed {name}\n")
     expect printed("db began -- {name}") == "not failing: {name}\n"
   })
@@ -376,6 +376,124 @@ test "no two tests print alike, and a printed name is safe and finds its test" (
       expect printed("db history '{name}'") == "{at} failed\n"
       expect printed("db began '{name}'").ends_with("last seen at {at}: {name}\n")
     }
+  })
+}
+
+fn add_long_names() {
+  results = results_of([
+    ("smoke/boot", ".PFF"),
+    ("tests/unit/auth.py::login", ".PPF"),
+    ("tests/unit/cart.py::total", ".FFP"),
+    ("tests/web/pay.py::card", ".PMM"),
+  ])
+  expect printed("db add", results) == "added 14 results of 4 tests\n"
+}
+
+fn expect_lines(arguments: Str, lines: [Str]) {
+  expect printed("db {arguments}") == lines.join("\n") + "\n"
+}
+
+test "--trim leaves a prefix off names, and keeps the other tests and the order" with scenarios {
+  with_tool(() => {
+    add_long_names()
+    expect_lines("began --trim tests/unit/", [
+      "began at build 2, last seen at 3: smoke/boot",
+      "began at build 3, last seen at 3: auth.py::login",
+      "began at build 2, last seen at 3: tests/web/pay.py::card",
+    ])
+    expect_lines("build 3 --trim tests/", [
+      "failed smoke/boot",
+      "failed unit/auth.py::login",
+      "passed unit/cart.py::total",
+      "mixed web/pay.py::card",
+    ])
+    expect_lines("flips --top 3 --trim tests/unit/", [
+      "2 tests/web/pay.py::card",
+      "1 smoke/boot",
+      "1 auth.py::login",
+    ])
+    expect_triage("3 --trim tests/unit/", exit_code: 4, lines: [
+      "new, began at build 3, last seen at 3: auth.py::login",
+      "old, began at build 2, last seen at 3: smoke/boot",
+      "flaky, began at build 2, last seen at 3: tests/web/pay.py::card",
+      "fixed at build 3: cart.py::total",
+      "1 new, 0 maybe-new, 0 worse, 1 old, 1 flaky, 0 stale, 1 fixed, 0 untested",
+    ])
+    for prefix in ["unit/", "''", `'"tests/"'`, "'t*'", "--all"] {
+      expect_lines("build 1 --trim {prefix}", [
+        "passed smoke/boot",
+        "passed tests/unit/auth.py::login",
+        "failed tests/unit/cart.py::total",
+        "passed tests/web/pay.py::card",
+      ])
+    }
+  })
+}
+
+test "with --trim, a test is found with its prefix or without" with scenarios {
+  with_tool(() => {
+    add_long_names()
+    for name in ["auth.py::login", "tests/unit/auth.py::login"] {
+      expect_lines("history {name} --trim tests/unit/", ["1-2 passed", "3 failed"])
+    }
+
+    for name in ["total", "tests/unit/cart.py::total"] {
+      expect_lines("began {name} --trim tests/unit/cart.py::", ["not failing: total"])
+    }
+
+    expect_lines("history smoke/boot --trim tests/", ["1 passed", "2-3 failed"])
+    for query in ["history", "began"] {
+      expect run_command("db {query} boot --trim tests/") == complaint(1, `no test is named "boot"`)
+    }
+  })
+}
+
+test "only the queries take --trim, and their help describes it" with scenarios {
+  with_tool(() => {
+    add_long_names()
+    before = files_on_disk()
+    for command in ["add", "add nightly", "merge", "check"] {
+      outcome = run_command("db {command} --trim tests/")
+      expect outcome.exit_code == 2 and outcome.stdout == ""
+    }
+
+    expect files_on_disk() == before
+    for query in ["", "history", "build", "began", "flips", "triage"] {
+      expect printed("db {query} --help").contains("--trim PREFIX")
+    }
+  })
+}
+
+test "a name keeps its prefix rather than pass for a test that isn't in the answer" with scenarios {
+  with_tool(() => {
+    // The other test's name may come before the prefix or after it.
+    name = each("a", "z")
+    _ = printed("db add", results_of([(name, "PPP"), ("t/{name}", "PFP")]))
+    began = "began at build 1, last seen at 1: t/{name}"
+    expect_lines("began --at 1 --trim t/", [began])
+    expect_lines("began t/{name} --at 1 --trim t/", [began])
+    expect_lines("began {name} --at 1 --trim t/", ["not failing: {name}"])
+    expect_lines("flips --trim t/", ["2 t/{name}"])
+    expect run_command("db triage 1 --trim t/").stdout.starts_with("new, {began}\n")
+    expect printed("db triage 2 --trim t/").starts_with("fixed at build 2: t/{name}\n")
+  })
+}
+
+test "the prefix comes off the stored name, and what's left is quoted if need be" with scenarios {
+  with_tool(() => {
+    (name, prefix, shown) = each(
+      ("t/a\tb", "t/", `"a\u{9}b"`),
+      ("t\ta", "t\t", "a"),
+      ("t\ta", `"t\u{9}"`, `"t\u{9}a"`),
+      ("t\ta", `"t`, `"t\u{9}a"`),
+      (`t/"a\u{9}b"`, "t/", `"\"a\\u{9}b\""`),
+      ("t a", "t", " a"),
+      ("-x-y", "-x", "-y"),
+      ("t/", "t/", "t/"),
+    )
+    _ = printed("db add", "0 passed {name}\n")
+    expect_lines("build 0 --trim '{prefix}'", ["passed {shown}"])
+    expect_lines("began '{shown}' --trim '{prefix}'", ["not failing: {shown}"])
   })
 }
 

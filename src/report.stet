@@ -1,8 +1,9 @@
 // The lines that the queries print. Names come last, as they do in the input.
 import ./failure { Failure, Fix }
 import ./flips { Ranked }
-import ./history { Build, Entry, History }
+import ./history { History }
 import ./names
+import ./outcome { Outcome }
 import ./store { Summary }
 import ./triage { Group, Triage }
 
@@ -17,8 +18,8 @@ pub fn streak_lines(history: History) -> Text {
   lines
 }
 
-pub fn outcome_line(entry: Entry, build: Build) -> Text {
-  "{entry.history.outcome_on(build).word} {names.printed(entry.test)}\n"
+pub fn outcome_line(test: Str, outcome: Outcome) -> Text {
+  "{outcome.word} {names.printed(test)}\n"
 }
 
 pub fn failure_line(test: Str, failure: Failure) -> Text {
@@ -35,11 +36,12 @@ pub fn failure_line(test: Str, failure: Failure) -> Text {
 
 pub fn not_failing_line(test: Str) -> Text { "not failing: {names.printed(test)}\n" }
 
-pub fn ranking_lines(ranking: [Ranked]) -> Text {
-  ranking.map(ranked => "{ranked.flips} {names.printed(ranked.test)}\n").join("")
+// `name_of` gives the name to show for a stored one, before any quoting.
+pub fn ranking_lines<E>(ranking: [Ranked], name_of: fn(Str) -> Str fails E) -> Text {
+  ranking.map(ranked => "{ranked.flips} {names.printed(name_of(ranked.test))}\n").join("")
 }
 
-pub fn triage_lines(triage: Triage, lists_stale: Bool) -> Text {
+pub fn triage_lines<E>(triage: Triage, lists_stale: Bool, name_of: fn(Str) -> Str fails E) -> Text {
   var lines = "", counts = ""
   for group in Group.all {
     var count = 0
@@ -47,7 +49,7 @@ pub fn triage_lines(triage: Triage, lists_stale: Bool) -> Text {
       if row.finding is :failing(its_group, failure) and its_group == group {
         count += 1
         if group == :stale and not lists_stale { continue }
-        lines.add("{group.word}, {failure_line(row.test, failure)}")
+        lines.add("{group.word}, {failure_line(name_of(row.test), failure)}")
       }
     }
 
@@ -58,7 +60,7 @@ pub fn triage_lines(triage: Triage, lists_stale: Bool) -> Text {
   for row in triage.rows {
     if row.finding is :fixed(fix) {
       fixed += 1
-      lines.add(fix_line(row.test, fix))
+      lines.add(fix_line(name_of(row.test), fix))
     }
   }
 

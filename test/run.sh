@@ -30,3 +30,8 @@ status=0
 "$PROGRAM" db history "$(printf 'b\377')" 2> complaint || status=$?
 [ $status = 1 ]
 grep -q '^streaks: no test is named' complaint
+
+# So is a prefix, and one that stops inside a character changes nothing.
+echo "0 passed ${private_use}c" | expect_output 'added 1 result of 1 test\n' add
+expect_output 'not failing: c\n' began c --trim "$private_use"
+expect_output 'not failing: "b\\u{10feff}c"\n' began "${private_use}c" --trim "$(printf 'b\364')"

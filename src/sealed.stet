@@ -104,14 +104,18 @@ fn checksum_of(bytes: [u8]) -> u32 { crc.crc32c(0, bytes) }
 
 data IndexRow { offset: Size, size: Size, checksum: u32, last_test: Text }
 
+// The file has no name from `start` up to just before `end`.
+data Gap { start: Text = "", end: Text = "" }
+
 // `unread` is the rest of the block that `next` is in, from last to first. `names` has the names in
-// each block that `has` has read.
+// each block that `has` has read, and `gap` is where it last found nothing.
 pub type Reader {
   file: io.File,
   index: List<IndexRow>,
   next_block: Size = 0,
   unread: List<Entry> = [],
   names: Map<Int, List<Text>> = Map(),
+  gap: Gap = Gap {},
 }
 
 pub fn open(path: Path) -> Reader {
@@ -255,11 +259,17 @@ pub fn Reader.find(self, test: Str) -> History? {
 
 // However many tests it's asked about, it reads no block twice.
 pub fn Reader.has(edit self, test: Str) -> Bool {
+  // Names that are asked about in order mostly fall in the same gap.
+  if @gap.start <= test < @gap.end { return false }
+
   at = @index.partition_point(row => row.last_test < test)
   if at == @index.size { return false }
   if not @names.has(at) { @names[at] = @read_block(at).map(entry => entry.test) }
   names = @names.get(at) else panic("the block has been read")
-  names.get(names.partition_point(name => name < test)) == test
+  next = names[names.partition_point(name => name < test)]
+  if next == test { return true }
+  @gap = Gap { start: test, end: next }
+  false
 }
 
 pub fn Reader.next(edit self) -> Entry? {

@@ -52,6 +52,20 @@ test "every test is read in order and found by name, whatever the size of a bloc
   }
 }
 
+test "whether a test is there doesn't depend on what was asked before" (
+  stored: Set<u8>,
+  asked: List<u8>,
+  block_size: u8,
+) {
+  tests = stored.keys().map(number => "t{number}").sorted()
+  seal(tests.map(test => Entry { test, history: drawn("P") }), block_size)
+  var reader = open("file")
+  for number in asked {
+    expect reader.has("t{number}") == stored.has(number)
+    for test in tests { expect reader.has(test) }
+  }
+}
+
 test "asking whether a test is there reads no block twice, and reports damage" {
   seal(sample(), 20)
   var reader = open("file")

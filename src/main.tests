@@ -359,24 +359,44 @@ table Piece   | text: Str {
 
 type Names = List<(Piece, List<Piece>)> where 1 <= it.size <= 12
 
+fn names_of(drawn: Names) -> List<Text> {
+  drawn.map(((first, rest)) => first.text + rest.map(piece => piece.text).join(""))
+}
+
+fn expect_names_told_apart(tests: [Text], options: Str = "") {
+  names = Set.of(tests).keys().sorted()
+
+  // Each test fails on a build of its own.
+  _ = printed("db add", List.filled_by(names.size, at => "{at} failed {names[at]}\n").join(""))
+  listing = printed("db build {names.size} {options}")
+  shown = listing.lines().map(line => line.trim_prefix("not-run "))
+  expect shown.size == names.size
+  for at, name in shown {
+    expect not shown[..at].has(name)
+    expect name != "" and printf.replace_control_chars(name) == name
+    expect printed("db history '{name}' {options}") == "{at} failed\n"
+    expect printed("db began '{name}' {options}").ends_with("last seen at {at}: {name}\n")
+  }
+}
+
 test "no two tests print alike, and a printed name is safe and finds its test" (drawn: Names)
     with scenarios {
-  names = Set.of(drawn.map(((first, rest)) => first.text + rest.map(piece => piece.text).join("")))
-    .keys()
-    .sorted()
-  with_tool(() => {
-    // Each test fails on a build of its own.
-    _ = printed("db add", List.filled_by(names.size, at => "{at} failed {names[at]}\n").join(""))
-    listing = printed("db build {names.size}")
-    shown = listing.lines().map(line => line.trim_prefix("not-run "))
-    expect shown.size == names.size
-    for at, name in shown {
-      expect not shown[..at].has(name)
-      expect printf.replace_control_chars(name) == name
-      expect printed("db history '{name}'") == "{at} failed\n"
-      expect printed("db began '{name}'").ends_with("last seen at {at}: {name}\n")
+  with_tool(() => expect_names_told_apart(names_of(drawn)))
+}
+
+test "--trim tells apart names that differ only in how often they begin with the prefix" (
+  drawn: Names,
+  has_repeats: [Bool; 4],
+) with scenarios {
+  prefix = each("a", `"`, "\u{1b}")
+  var names: List<Text> = ["a"]
+  for count, is_stored in has_repeats {
+    if is_stored {
+      names.append(names_of(drawn).map(name => prefix.repeat(count) + name))
     }
-  })
+  }
+
+  with_tool(() => expect_names_told_apart(names, "--trim '{prefix}'"))
 }
 
 fn add_long_names() {
@@ -638,6 +658,19 @@ test "damage in a later block stops each command that needs it, and loses no fil
     expect printed("db history a") == "1-2 passed\n3-4 not-run\n5 failed\n"
     write_file("db/000001-000001.streaks", whole)
     expect commands.map(command => printed(command)) == answers
+  })
+}
+
+test "damage where a short name could be stored is reported, and not taken for no such test"
+    with scenarios {
+  with_tool(() => {
+    _ = printed("db add", two_blocks() + "1 passed t/a\n")
+    var damaged = read_file_bytes("db/000001-000001.streaks") else panic("it was just added")
+    damaged[damaged.find('a') else panic("the first block starts with a")] = 'A'
+    write_file("db/000001-000001.streaks", damaged)
+    expect printed("db began t/a") == "not failing: t/a\n"
+    expect run_command("db began {each("a", "t/a")} --trim t/")
+      == complaint(3, "\"db/000001-000001.streaks\" is damaged")
   })
 }
 

@@ -11,6 +11,9 @@ table Test   | start: Str | is_long: Bool {  // in the order of their names
   tabbed     | "a\tb"     | false
   spaced     | "a b"      | false
   long       | "a b"      | true
+  doubled    | "aa"       | false
+  tripled    | "aaa"      | false
+  prefixed   | "aü"       | false
   grave      | "è"        | false
   long_acute | "é"        | true
   last       | "ü"        | false
@@ -20,8 +23,28 @@ fn Test.text(self) -> Text {
   if @is_long { @start + "x".repeat(16 << 10) } else { @start }
 }
 
-fn Test.shown(self) -> Text {
-  if self == :tabbed { `"a\u{9}b"` } else { @text() }
+// With "a" off, some names would be empty or another test's.
+table Prefix | text: Str {
+  letter     | "a"
+  tabbed     | "a\t"
+  accented   | "é"
+  unused     | "b"
+  empty      | ""
+}
+
+// The stored tests take turns, shortest first. Each drops the prefix if that leaves a free name.
+fn Test.shown(self, results: [Result], trim: Prefix?) -> Text {
+  var taken: List<Text> = [""], shown = @text()
+  for test in Test.all.sorted_by(test => test.text().size) {
+    if not results.any(one => one.test == test) { continue }
+    whole = test.text()
+    rest: Text = whole.trim_prefix(trim?.text else "")
+    name = if taken.has(rest) { whole } else { rest }
+    if test == self { shown = name }
+    taken.push(name)
+  }
+
+  if shown.has('\t') { `"` + shown.replace("\t", `\u{9}`) + `"` } else { shown }
 }
 
 const max_build = Int.max_value()
@@ -38,8 +61,16 @@ data Result { test: Test, place: RunPlace, verdict: Verdict }
 type Step = add(Result, List<Result>) | merge
 
 // The values of the options, each of which may be left out.
-data Question { one: Place?, other: Place?, top: Top?, window: WindowPlace?, lists_all: Bool }
-type Top = Int where 1 <= it <= 7
+data Question {
+  one: Place?,
+  other: Place?,
+  top: Top?,
+  window: WindowPlace?,
+  lists_all: Bool,
+  trim: Prefix?,
+}
+
+type Top = Int where 1 <= it <= 10
 
 // Some of these reach just across a gap, and some stop just short.
 const windows: List<Int> = [
@@ -181,11 +212,15 @@ fn option(name: Str, value: Int?) -> Text {
   if value is some(number) { " --{name} {number}" } else { "" }
 }
 
+fn trim_option(question: Question) -> Text {
+  if question.trim is some(prefix) { " --trim '{prefix.text}'" } else { "" }
+}
+
 fn expect_triage(results: [Result], build: Int, since: Int?, question: Question) {
   given_window = question.window.map(at => windows[at])
   all = if question.lists_all { " --all" } else { "" }
-  answer =
-    run_command("db triage {build}{option("since", since)}{option("window", given_window)}{all}")
+  options = option("since", since) + option("window", given_window) + all + trim_option(question)
+  answer = run_command("db triage {build}{options}")
   (base, window) = (since else (build - 1), given_window else 50)
   if base >= build {
     expect answer.exit_code == 2 and answer.stdout == ""
@@ -201,7 +236,8 @@ fn expect_triage(results: [Result], build: Int, since: Int?, question: Question)
   var rows = List<(Text, Text)>(), untested = 0
   for test in Test.all {
     outcomes = outcomes_of(results, test)
-    if triage_row(outcomes, test.shown(), build, base, window) is some(row) { rows.push(row) }
+    name = test.shown(results, question.trim)
+    if triage_row(outcomes, name, build, base, window) is some(row) { rows.push(row) }
     if has_run(between(outcomes, build - 1, build)) { continue }
     if has_run(between(outcomes, build - window, build)) { untested += 1 }
   }
@@ -222,6 +258,8 @@ fn expect_answers(results: [Result], question: Question) {
   if (from else 0) > (to else builds.size) { swap(edit from, edit to) }
   (start, end) = (from else 0, (to else builds.size - 1) + 1)
   (from_build, to_build) = (from.map(at => builds[at]), to.map(at => builds[at]))
+  trim = trim_option(question)
+  stored = Test.all.filter(test => results.any(one => one.test == test))
 
   var on_build = ""
   var began = ""
@@ -229,18 +267,25 @@ fn expect_answers(results: [Result], question: Question) {
   var test_count = 0
   var streak_count = 0
   for test in Test.all {
-    name = test.shown()
-    if not results.any(one => one.test == test) {
-      expect run_command("db history '{name}'").exit_code == 1
-      expect run_command("db began '{name}'").exit_code == 1
+    name = test.shown(results, question.trim)
+    if not stored.has(test) {
+      // Its name may still be another test's, without the prefix.
+      is_short = stored.any(other => other.text() == (question.trim?.text else "") + test.text())
+      for query in ["history", "began"] {
+        expect run_command("db {query} '{name}'{trim}").exit_code == if is_short { 0 } else { 1 }
+      }
+
       continue
     }
 
     outcomes = outcomes_of(results, test)
     streaks = streak_lines(outcomes)
-    expect_output("history '{name}'", streaks[Int(outcomes[0] == "not-run")..].join(""))
+    expect_output("history '{name}'{trim}", streaks[Int(outcomes[0] == "not-run")..].join(""))
     failure = began_line(outcomes[..end], name)
-    expect_output("began '{name}'{option("at", to_build)}", failure else "not failing: {name}\n")
+    expect_output(
+      "began '{name}'{trim}{option("at", to_build)}",
+      failure else "not failing: {name}\n",
+    )
 
     on_build.add("{outcomes[start]} {name}\n")
     began.add(failure else "")
@@ -250,10 +295,10 @@ fn expect_answers(results: [Result], question: Question) {
     streak_count += streaks.size
   }
 
-  expect_output("build {builds[start]}", on_build)
-  expect_output("began{option("at", to_build)}", began)
+  expect_output("build {builds[start]}{trim}", on_build)
+  expect_output("began{trim}{option("at", to_build)}", began)
   expect_output(
-    "flips{option("from", from_build)}{option("to", to_build)}{option("top", question.top)}",
+    "flips{trim}{option("from", from_build)}{option("to", to_build)}{option("top", question.top)}",
     ranking.sorted().first_items(question.top else 10).map(row => row.2).join(""),
   )
   expect_triage(results, builds[end - 1], from_build, question)
@@ -299,6 +344,31 @@ test "they still match after the merges that adds set off" (seed: u64, question:
       add_batch(batch)
       results.extend(batch)
       if count is 8 | 9 | 18 { expect_answers(results, question) }
+    }
+  })
+}
+
+test "they match with every prefix, when all of the tests but one are stored" with scenarios {
+  scenarios.run(main.main, autostart: false, () => {
+    missing = each(Test.all)
+    var results = List<Result>()
+    for test in Test.all.filter(test => test != missing) {
+      results.push(Result { test, place: 0, verdict: :passed })
+      results.push(Result { test, place: 8, verdict: :failed })
+    }
+
+    add_batch(results)
+    for trim in Prefix.all {
+      question = Question {
+        one: none,
+        other: none,
+        top: none,
+        window: none,
+        lists_all: false,
+        trim,
+      }
+
+      expect_answers(results, question)
     }
   })
 }

@@ -53,6 +53,13 @@ expect_answers() {
   "$PROGRAM" db triage 200 --since 150 > out || status=$?
   [ $status = 4 ]
   grep -qx 'new, began in builds 151-154, last seen at 200: suite_000::case_7' out
+
+  expect_output '1-200 passed\n' history 250::case_25000 --trim suite_
+  for query in 'build 200' began flips 'triage 199'; do
+    "$PROGRAM" db $query | sed 's/ suite_/ /' > expected
+    "$PROGRAM" db $query --trim suite_ > out
+    cmp expected out
+  done
 }
 
 expect_answers

@@ -71,9 +71,13 @@ front of the names in an answer:
 - It isn't a filter, and order and ties still go by the full names.
 - PREFIX is plain text, taken as it stands. It comes off once, and what's left is quoted if need be.
 - A name is printed whole if nothing would be left of it, or if it would pass for another stored
-  test, even one that isn't in the answer. So if both `t/a` and `a` are stored, `--trim t/` changes neither.
+  test, even one that isn't in the answer. So if both `t/a` and `a` are stored, `--trim t/` changes
+  neither.
 - `history TEST` and `began TEST` accept TEST with PREFIX or without. If it could mean two tests, it
   means the one that's printed that way with the same `--trim`.
+
+A query takes about as long with it as without. Listing every test can take twice as long if most
+names are stored both with PREFIX and without.
 
 ## Triaging a build
 `triage BUILD` says whether anything has broken since BASE, which is the number before BUILD by default.
@@ -154,7 +158,8 @@ The proofs cover every input, but don't say that a call finishes.
 - A sealed file reads back as the entries that were encoded, in order or by name, however many blocks
   it has. It's never reported as damaged.
 - Looking a test up combines what every open file has for it. A scan does the same for each test in
-  the order of their names, and skips and repeats none.
+  the order of their names, and skips and repeats none. At any point, it can tell whether a name is in
+  any of those files, without losing its place.
 - A file that holds what a scan gave can take the place of the scanned files, and no outcome changes.
 - An entry takes at most its name, 30 bytes, and 11 bytes for each streak, however many builds it has.
 
@@ -208,6 +213,15 @@ lines are only tested.
   controls, line and paragraph separators, direction marks and its stand-ins for invalid bytes.
 - That spelling reads back as the same name, so no two names share one. Any other text stands for
   itself. That each query spells and reads names in this way is only tested.
+
+**Leaving a prefix off,** given a set of stored names in memory
+- PREFIX comes off the front of a name, once, unless that would leave nothing, or the name that another
+  stored test is shown by. No two stored tests end up with the same name.
+- The name that a test ends up with finds that test. Its name with PREFIX or without always finds a
+  stored test, and TEST never means anything but itself, or itself after PREFIX.
+
+That each query looks in the store for those names, and that `--trim` changes nothing else in an
+answer, are only tested.
 
 ## What's checked as it runs
 - The checksum of each index and block that's read, and the order of a block's names and streaks.

@@ -195,7 +195,7 @@ fn print_ranking(folder: Path, options: Flips) {
 fn print_triage(folder: Path, options: Triage) -> u8 {
   // A store that couldn't be read to its end never looks like a clean build.
   claim before print_text(_) {
-    store.open(folder) returned _ and store.Scan.next never failed
+    store.open(folder) returned _ and store.Scan.next never failed and store.Scan.has never failed
   }
 
   claim if succeeds {

@@ -259,6 +259,17 @@ pub fn Reader.find(self, test: Str) -> History? {
 
 // However many tests it's asked about, it reads no block twice.
 pub fn Reader.has(edit self, test: Str) -> Bool {
+  claim never uses files except [files.read]
+  claim @name() == (old self).name()
+  claim every contents: Contents {
+    if (old self).is_for(contents) and holds(@name(), contents) {
+      fails io.Error
+        or (succeeds
+          and result == (contents.history_of(test) is not none)
+          and @is_at(contents, (old self).position_in(contents)))
+    }
+  }
+
   // Names that are asked about in order mostly fall in the same gap.
   if @gap.start <= test < @gap.end { return false }
 
@@ -266,7 +277,22 @@ pub fn Reader.has(edit self, test: Str) -> Bool {
   if at == @index.size { return false }
   if not @names.has(at) { @names[at] = @read_block(at).map(entry => entry.test) }
   names = @names.get(at) else panic("the block has been read")
-  next = names[names.partition_point(name => name < test)]
+  prove every contents: Contents {
+    if (old self).is_for(contents) and holds(@name(), contents) {
+      @remembers(contents) and contents.has_names(at, names)
+    }
+  }
+
+  next = names.get(names.partition_point(name => name < test))
+    else panic("the block's last name isn't before the test")
+  prove every contents: Contents {
+    if (old self).is_for(contents) and holds(@name(), contents) {
+      test <= next
+        and (any entry in contents.entries { entry.test == next })
+        and every entry in contents.entries { entry.test < test or next <= entry.test }
+    }
+  }
+
   if next == test { return true }
   @gap = Gap { start: test, end: next }
   false

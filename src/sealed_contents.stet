@@ -89,6 +89,11 @@ spec fn Contents.has_block(self, at: Int, bytes: [u8], previous: Str, last_test:
     and last_test == @name_before(at + 1)
 }
 
+spec fn Contents.has_names(self, at: Int, names: [Text]) -> Bool {
+  names.size == @start_of(at + 1) - @start_of(at)
+    and every i, name in names { name == @entries[@start_of(at) + i].test }
+}
+
 // The rows are those of the first `count` blocks.
 spec fn Contents.has_rows(self, rows: [IndexRow], count: Int) -> Bool {
   rows.size == count and every at, row in rows {
@@ -107,9 +112,16 @@ pub spec fn Reader.is_for(self, contents: Contents) -> Bool {
     and contents.has_rows(@index, contents.ends.size)
     and @next_block <= @index.size
     and @position_in(contents) >= 0
+    and @remembers(contents)
     and every at, entry in @unread {
       entry == contents.entries[contents.start_of(@next_block) - 1 - at]
     }
+}
+
+// What `has` has kept is true of these contents.
+spec fn Reader.remembers(self, contents: Contents) -> Bool {
+  (every entry in contents.entries { entry.test < @gap.start or @gap.end <= entry.test })
+    and every at, names in @names { contents.has_names(at, names) }
 }
 
 // How many entries `next` has returned.

@@ -329,8 +329,30 @@ pub Scan is Iterator {
 
 // Whether any result was added for the test, wherever the scan has got to.
 pub fn Scan.has(edit self, test: Str) -> Bool {
-  for edit reader in @readers {
-    if reader.has(test) { return true }
+  claim never uses files except [files.read]
+  claim have_same_names(@readers, old @readers)
+  claim every files: List<Contents> {
+    every done: Text {
+      if (old self).is_after(files, done) and are_intact(old @readers, files) {
+        fails io.Error
+          or (succeeds
+            and @is_after(files, done)
+            and result == any file in files { file.history_of(test) is not none })
+      }
+    }
+  }
+
+  for at in 0..@readers.size {
+    invariant have_same_names(@readers, old @readers)
+    invariant every files: List<Contents> {
+      every done: Text {
+        if (old self).is_after(files, done) and are_intact(old @readers, files) {
+          @is_after(files, done) and every file in files[..at] { file.history_of(test) is none }
+        }
+      }
+    }
+
+    if @readers[at].has(test) { return true }
   }
 
   false

@@ -144,15 +144,23 @@ If newest-batch is damaged, delete it, and run `merge` to make another.
   were renamed or copied in by hand, so run `merge` after doing that.
 
 ## What's proved
-The proofs cover every input, but don't say that a call finishes.
+The proofs cover every input, but don't say that a command finishes. It could still hang, run out of
+memory, or stop at one of the program's checks on itself.
+
+They're about the parts of the program, and joining those parts into a query is only tested: that it
+gets the right options, uses all the files that it opened, goes through every test and prints what it found.
+
+Below, a *history* is one test's streaks, an *entry* is a name with its history, and a *scan* is a pass
+through all the stored tests.
 
 **Outcomes**
 - Each line's result goes to the test that it names, and to no other. A batch has each of its tests
   once, in the order of their names. Splitting a line into build, outcome and name is only tested.
 - Runs that are recorded in any order give each build just the outcome that they report. It's mixed
   exactly when the test both passed and failed.
-- A merge combines the outcomes on every build, and has no more streaks than its two inputs. The
-  order of merges, and repeating one, make no difference. A streak ends only where the outcome changes.
+- Merging two histories combines their outcomes on every build, and gives no more streaks than the two
+  had together. The order of merges, and repeating one, make no difference.
+- A streak ends only where the outcome changes.
 
 **Files,** provided that the disk gives back the bytes that were written. A read may still fail.
 - A sealed file reads back as the entries that were encoded, in order or by name, however many blocks
@@ -163,30 +171,32 @@ The proofs cover every input, but don't say that a call finishes.
 - A file that holds what a scan gave can take the place of the scanned files, and no outcome changes.
 - An entry takes at most its name, 30 bytes, and 11 bytes for each streak, however many builds it has.
 
-These stop at the encoder and the scan. The short loop in `sealed.write` that feeds the encoder and
-saves its bytes is only tested, and so is what `add` and `merge` hand to that loop.
+It's only tested that `add` and `merge` encode every entry, and save all of those bytes. So it isn't
+proved from end to end that they lose no result.
 
 **Writing and removing**
-- A query opens every sealed file in the folder, and their names cover every batch up to the newest,
-  and up to the marker's. Batches are only reported as missing if no name has them. Every name that the
-  store gives a file is read back as the same batches.
-- An add raises the marker to its batch before it succeeds, and a merge to its new file's last batch
-  before it removes anything. It's only raised to a batch whose file has been saved, and never lowered.
-  It decodes as the batch that was encoded, and one that can't be read or decoded is never taken for a
-  missing one. Saving its bytes is only tested.
-- A new batch is numbered after all the others. A merged file never takes another's name, and of the
-  batches so far, it's named for just those of the files that were opened for it.
+- The files that a query sets out to open include every sealed file in the folder.
+- A store only opens if its files' names leave no gap and reach the marker. Batches are only reported
+  as missing if no name has them. A file's name reads back as the batches that it was named for.
+- The marker is brought up to the new file before an add succeeds, and before a merge removes anything.
+  It never goes down, or past the files that have been saved.
+- A marker's bytes read back as the same number, and an unreadable marker is never taken for a missing
+  one. Saving those bytes is only tested.
+- A new batch is numbered after all the others. A merged file never takes another's name. Its name
+  covers the batches of the files that were opened for it, and no other stored batch.
 - A sealed file is only removed by a merge that opened it, and only once that merge has been saved.
 - Only adding and merging change files. Before they list the folder, both take an exclusive lock on
-  it and then sync it, and both ask for a durable save. A query waits for the same lock. That it's
-  held for long enough is only tested.
-- `add` hands the store at most one batch, with all of its entries, and none if a line didn't parse
-  or a file couldn't be opened. It reports results as added only after the save has succeeded. It
-  then goes on to see if a merge is due, even if the report couldn't be printed.
+  it and then sync it, and both ask for a sealed file to be saved durably. A query waits for the same
+  lock. That it's held for long enough is only tested.
+- `add` stores at most one batch, and none if a line didn't parse or a file couldn't be opened. That it
+  reads every line of every file into that batch is only tested.
+- `add` reports results as added only after the save has succeeded. It then goes on to see if a merge
+  is due, even if the report couldn't be printed.
 
-**Answers,** from a history or a list of counts in memory
+**Failures and flips**
 - A failure's range starts just after the last pass, or at build 0 if there was none, and ends at the
-  first failure after it. All the other builds in it are untested. No standing failure is missed.
+  first failure after it. All the other builds in it are untested. A mixed build counts as a failure here.
+- A test that has failed, and hasn't passed since, is always found to be failing.
 - The count of flips equals a count made build by build, in which an untested build changes nothing.
   It's zero unless the test has both passed and failed, and never zero if it has.
 - That count is the fewest flips that could explain the results. No number or order of runs within
@@ -194,7 +204,7 @@ saves its bytes is only tested, and so is what `add` and `merge` hand to that lo
 - A ranking is in order of flips and then of names. It has as many tests as were asked for, if there
   are that many, repeats none, and leaves out none that should come before one that it shows.
 
-**Triage,** from histories in memory
+**Triage**
 - Every failing test is in exactly one group, the first that fits. A test is fixed, or counts as
   untested, just as described above. A fix's range runs from just after the latest failure to the next
   pass.
@@ -202,26 +212,29 @@ saves its bytes is only tested, and so is what `add` and `merge` hand to that lo
 - A failure is only new if the test passed on BASE or later, or if BUILD is 0.
 - An old failure was new, maybe-new, worse or old as of BASE, given the same results and the same N.
 - If a test is `failed` on BUILD, and was never failed or mixed before, it's new or maybe-new.
-- A triage that succeeds gives the code 4 if any test is new, maybe-new or worse, and otherwise 0. Its
-  report isn't printed if the store couldn't be opened, or a test couldn't be read.
+- A triage that succeeds chooses the code 4 if any test is new, maybe-new or worse, and otherwise 0.
+  That the program then exits with that code is only tested.
+- The report isn't printed if the store couldn't be opened, or a test couldn't be read.
 
-Feeding it each stored test, refusing a build on which none ran, and printing and counting the groups'
-lines are only tested.
+Refusing a build on which no test ran, and counting each group's tests, are only tested.
 
 **Names**
 - A name is spelled as described above, with no character that Stet's library calls unsafe to print:
   controls, line and paragraph separators, direction marks and its stand-ins for invalid bytes.
-- That spelling reads back as the same name, so no two names share one. Any other text stands for
-  itself. That each query spells and reads names in this way is only tested.
+- That spelling reads back as the same name, so no two names share one, though two may look alike on a
+  screen. A TEST that isn't such a spelling is taken as it stands.
+
+That each query spells and reads names in this way is only tested.
 
 **Leaving a prefix off,** given a set of stored names in memory
 - PREFIX comes off the front of a name, once, unless that would leave nothing, or the name that another
   stored test is shown by. No two stored tests end up with the same name.
-- The name that a test ends up with finds that test. Its name with PREFIX or without always finds a
-  stored test, and TEST never means anything but itself, or itself after PREFIX.
+- The name that a test ends up with finds that test.
+- TEST means either the name as given, or that name with PREFIX in front. If either is stored, it means
+  one that is.
 
-That each query looks in the store for those names, and that `--trim` changes nothing else in an
-answer, are only tested.
+The queries look names up in the files, and not in such a set. So these rules are only tested for the
+queries themselves, as is the rule that `--trim` changes nothing else in an answer.
 
 ## What's checked as it runs
 - The checksum of each index and block that's read, and the order of a block's names and streaks.

@@ -56,3 +56,59 @@ Each of these was seen. They look deliberate or outside the rules, but could hur
   PREFIX each took under a second.
 
 Power cuts, a failing disk and stores shared by several users weren't tried.
+
+## 2027-01-07, a second review, of commit 3755b95
+This looked where the first didn't. One small bug was found, which loses no results.
+
+The first review's bug is still there, and affects leading spaces too: `1 passed  a` and `1 failed a`
+give `mixed a`.
+
+### Bug: a store whose path ends in `/.` is refused, with the exit code for damage
+A script gets such a path from `"$root/$folder"` when the folder is `.`.
+
+    $ echo '1 failed a' | streaks db add
+    added 1 result of 1 test
+    $ streaks db/. check
+    streaks: "(an invalid path, such as one with a name that's empty, . or .., or contains a slash)": the path or the operation is invalid
+
+**The right answer** is `1 test, 2 streaks, 1 file, 35 bytes`, with exit code 0, since `db/.` is the
+folder db. `db/`, `db/./`, `db/sub/..` and a lone `.` all work.
+
+**The program** exits with 3, which README.md keeps for a damaged store or a failing disk. So do `add`,
+`began` and `merge`. `streaks new/. add` makes the folder, and then fails in the same way.
+
+### For the owner to decide
+Each of these was seen. They look deliberate or outside the rules, but could hurt a user.
+1. **A test that always passes on some rerun never raises an alarm.** After a pass on build 1, `a`
+   failed nine runs in ten on each of builds 2 to 100. All 99 triages exit with 0, and the last still
+   calls it `flaky`, since mixed builds don't count toward the three `failed` ones.
+2. **One mistyped build number hides failures from `began` for good.** With `1 passed a`, `2 failed a`,
+   `3 failed a` and `20270107 passed a`, `began` lists nothing, and a result can't be taken back.
+   `began a --at 3` and `triage 2` still find the failure.
+3. **A build that lost nearly all its jobs doesn't stop a release.** If one test of 50,000 ran,
+   `triage` prints `49999 untested`, and exits with 0, as README.md says it will.
+4. **`add` doesn't always notice that its input changed as it was read.** A file of 50,000 results for
+   build 1 was rewritten in place with as many for build 2, while a read was delayed. `add` stored 1,280
+   of the old and 48,720 of the new, and exited with 0. A line that's appended meanwhile is left out
+   without warning. A file that's emptied meanwhile is refused.
+5. **A merged file's mode goes by the umask of whoever merges.** Files that were set to 0600 come back as
+   0644. Under `umask 077`, a merge leaves the whole history at 0600, which would shut out other users.
+6. **A failing disk under an input file gives exit code 1,** as bad input does, where README.md gives 3
+   for a failing disk. Nothing is stored, but a script that only retries on 3 would drop that batch.
+
+### What was tried, and held
+- A failing disk: 3,422 runs, each with an error, an early end of file or SIGTERM injected by strace, at
+  each file call in turn of a first add, an add that merges, merges and four queries. No fault in the
+  store lost a reported batch, stored part of one or gave a wrong answer, and the next add and merge
+  always cleared up. A real limit on file size was handled as well.
+- Backups and README.md's steps for carrying on without one: 300 stores, with killed merges, 846 restores
+  and 3,426 losses of one to three files. Every loss of results was reported, and the steps always worked.
+- 500 adds at once, each allowed 32 open files. A lock held for 12 s, signals while `add` reads, a copy
+  of a store by hard links, and a marker that's a folder, a pipe or a link.
+- Stores and tests that are named like commands or options, a NUL in a name, other spellings of the
+  store's path, and standard input that's closed, a folder or partly read.
+- 50,000 input files in one add took 0.4 s. 1,500 adds of 50,000 tests, with 20 renamed on each build,
+  took at most 0.15 s each, and queries then took under 0.05 s, with `--trim` or without.
+
+Real power cuts and a second user weren't tried. A trace of `add` shows each file and its folder being
+synced before the report, and before any file is removed.

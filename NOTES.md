@@ -1,11 +1,7 @@
 # Notes
 
 ## Open questions about the spec
-1. May `--trim` print two tests alike? The ticket takes PREFIX off every name that has it, so
-   `--trim t/` would print both `t/a` and `a` as `a`. Rule 10 outranks that, so `t/a` keeps its PREFIX
-   if another stored test is printed as `a`, even one that isn't in this answer.
-2. Should a name that's just PREFIX be printed as nothing? Its line would have no name to find the
-   test by, so it's printed whole.
+None.
 
 ## Rules that must always hold
 1. Every test's outcome on every build is what was reported for it, whatever order the results

@@ -517,6 +517,28 @@ test "the prefix comes off the stored name, and what's left is quoted if need be
   })
 }
 
+test "names that differ only in how they end are different tests" with scenarios {
+  with_tool(() => {
+    results = "1 passed rejects \n1 passed rejects  \n1 passed rejects a\n \t\n"
+      + "2 passed rejects \r\n2 failed rejects  \n2 passed \t rejects a\n"
+      + "2 passed rejects\t\n2 passed rejects\r\r\n"
+    expect printed("db add", results) == "added 8 results of 5 tests\n"
+    expect_triage("2", exit_code: 4, lines: [
+      `new, began at build 2, last seen at 2: "rejects  "`,
+      "1 new, 0 maybe-new, 0 worse, 0 old, 0 flaky, 0 stale, 0 fixed, 0 untested",
+    ])
+    expect_lines(`history '"rejects "'`, ["1-2 passed"])
+    expect_lines("began 'rejects  '", [`began at build 2, last seen at 2: "rejects  "`])
+    expect_lines("build 2 --trim rejects", [
+      `passed "\u{9}"`,
+      `passed "\u{d}"`,
+      `passed " "`,
+      `failed "  "`,
+      `passed " a"`,
+    ])
+  })
+}
+
 test "a file that an earlier version wrote is read, and its names are quoted" with scenarios {
   with_tool(() => {
     write_file(

@@ -70,6 +70,11 @@ data ResultLine { test: Str, run: Run }
 // Takes "BUILD OUTCOME TEST" or a blank line, with its newline. A job that's killed as it writes
 // leaves half a name, which could pass for another test's.
 fn parse_line(line: [u8]) -> ResultLine? {
+  // Nothing comes off the end of a name but the line's LF or CR LF.
+  claim if succeeds and result is some(parsed) {
+    line.ends_with(parsed.test.bytes + if line.ends_with("\r\n") { ['\r', '\n'] } else { ['\n'] })
+  }
+
   if not line.ends_with("\n") { fail BadLine.cut_short }
   text = line.trim().utf8() else fail BadLine.not_utf8
   if text.is_empty() { return none }
@@ -83,6 +88,10 @@ fn parse_line(line: [u8]) -> ResultLine? {
 }
 
 fn first_word(text: Str) -> (Str, Str) {
+  // Only spaces and tabs are dropped between the word and the rest.
+  claim text.starts_with(result.0) and text.ends_with(result.1)
+  claim every at in result.0.size..text.size - result.1.size { text[at] is ' ' | '\t' }
+
   end = text.find_in(blank) else text.size
   (text[..end], text[end..].trim_start())
 }

@@ -46,3 +46,31 @@ test "any result reads as it was written" (
   line = "{run.build}{spelled(first_gap)}{run.outcome.word}{spelled(second_gap)}{test}\n"
   expect parse_line(line) == ResultLine { test, run }
 }
+
+// Characters that some idea of whitespace would take off a name.
+table Edge       | text: Str {
+  letter         | "a"
+  space          | " "
+  tab            | "\t"
+  cr             | "\r"
+  vertical_tab   | "\u{b}"
+  form_feed      | "\u{c}"
+  null           | "\0"
+  no_break_space | "\u{a0}"
+  order_mark     | "\u{feff}"
+}
+
+test "every name is stored byte for byte, whatever it begins or ends with" (
+  drawn_lines: List<(Blanks, List<Edge>, Bool)>,
+) {
+  var batch = Batch.new(), names = Set<Text>()
+  for (gap, edges, has_cr) in drawn_lines {
+    if edges.first() is none | some(:space | :tab) { continue }
+    name = edges.map(edge => edge.text).join("")
+    ending = if has_cr or name.ends_with("\r") { "\r\n" } else { "\n" }
+    batch.add_line("1 passed{spelled(gap)}{name}{ending}")
+    names.add(name)
+  }
+
+  expect batch.entries().map(entry => entry.test) == names.keys().sorted()
+}

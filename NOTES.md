@@ -26,6 +26,7 @@ None.
     BASE. This goes by the results that are stored now.
 14. `--trim` changes only how names are written. An answer has the same tests in the same order, with
     the same builds and counts.
+15. Tests whose names differ in any byte are never stored as one.
 
 ## Other rules that a user would notice
 - A build is a whole number from 0 to 2^63 - 1. An unused number is an untested build.
@@ -38,7 +39,8 @@ None.
 - "Most often" is a count of flips over the builds that are asked about, and not a rate.
 - One bad line refuses the whole batch. So does a last line with no newline, since half a name could
   pass for another test's. Blank lines are ignored, and input with no results stores nothing.
-- A line ends with LF or CR LF. A CR inside a name is part of it, and a byte-order mark is refused.
+- A CR or a form feed is part of a name, even at its start, but a line of just whitespace is blank. A
+  byte-order mark before the build is refused.
 - Names are UTF-8, and are compared byte by byte.
 - How a TEST argument is unquoted doesn't depend on the store. `"a\u{9}b"` means a, tab, b, even if
   there's no such test and another has just that spelling as its name.

@@ -48,8 +48,12 @@ Number your builds without gaps. An unused number counts as an untested build, s
 failure's range and splits every test's streak. With only even numbers, 200 builds of 50,000 passing
 tests take 40 MB, where consecutive ones take under 1 MB.
 
-A name is printed in double quotes if it begins with one, or has a character that could control a
-terminal. Inside the quotes, such a character is written as in `"a\u{1b}b"`, a double quote as `\"`
+The spaces and tabs after the outcome only separate it from the name, so a name can't begin with either.
+Everything from there to the line's LF or CR LF is the name, including any spaces at its end.
+
+A name is printed in double quotes if it begins with one, begins or ends with a space, or has a
+character that could control a terminal. Inside the quotes, spaces stay as they are, as in
+`"rejects "`. A control character is written as in `"a\u{1b}b"`, a double quote as `\"`
 and a backslash as `\\`. A TEST that's exactly how a name is printed means that name, and any other
 is taken as it stands. Put `--` before one that looks like an option, such as `--help`. Lines of
 input are never unquoted.
@@ -155,7 +159,8 @@ through all the stored tests.
 
 **Outcomes**
 - Each line's result goes to the test that it names, and to no other. A batch has each of its tests
-  once, in the order of their names. Splitting a line into build, outcome and name is only tested.
+  once, in the order of their names. Nothing comes off the end of a name but its line's LF or CR LF.
+  The rest of splitting a line into build, outcome and name is only tested.
 - Runs that are recorded in any order give each build just the outcome that they report. It's mixed
   exactly when the test both passed and failed.
 - Merging two histories combines their outcomes on every build, and gives no more streaks than the two

@@ -75,12 +75,12 @@ fn parse_line(line: [u8]) -> ResultLine? {
     line.ends_with(parsed.test.bytes + if line.ends_with("\r\n") { ['\r', '\n'] } else { ['\n'] })
   }
 
-  if not line.ends_with("\n") { fail BadLine.cut_short }
-  text = line.trim().utf8() else fail BadLine.not_utf8
+  body = line.strip_suffix("\r\n") else line.strip_suffix("\n") else fail BadLine.cut_short
+  text = body.trim_start().utf8() else fail BadLine.not_utf8
   if text.is_empty() { return none }
 
   (number, after_number) = first_word(text)
-  (word, test) = first_word(after_number)
+  (word, test) = first_word(after_number.trim_start())
   build = parse_build(number) else fail BadLine.bad_build
   outcome = parse_outcome(word) else fail BadLine.bad_outcome
   if test.is_empty() { fail BadLine.no_test }
@@ -93,7 +93,7 @@ fn first_word(text: Str) -> (Str, Str) {
   claim every at in result.0.size..text.size - result.1.size { text[at] is ' ' | '\t' }
 
   end = text.find_in(blank) else text.size
-  (text[..end], text[end..].trim_start())
+  (text[..end], text[end..].trim_start_chars(blank))
 }
 
 fn parse_build(digits: Str) -> Build? { Build.of(try digits.parse_digits(10)) }

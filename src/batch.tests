@@ -11,9 +11,13 @@ test "results are gathered by test, in the order of the names" {
     == [Entry { test: "a", history: drawn(".s") }, Entry { test: "b", history: drawn("P.M") }]
 }
 
-test "a name is the rest of its line, without the blanks around it" {
+test "a name is the rest of its line, without the blanks before it" {
   expect read([" 1\tpassed   adds  1 and é \r\n"])
-    == [Entry { test: "adds  1 and é", history: drawn(".P") }]
+    == [Entry { test: "adds  1 and é ", history: drawn(".P") }]
+}
+
+test "a blank line is ignored" {
+  expect read([each("\n", "\r\n", " \t\n", "\r\r\n", "\u{c} \r\n")]).is_empty()
 }
 
 test "the largest build is accepted" {
@@ -24,7 +28,7 @@ test "a line that isn't a result is refused" {
   expect read(["1 passed test_par"]) fails :cut_short
   expect read(["{each("-1", "+1", "1.5", "x", "9223372036854775808")} passed a\n"]) fails :bad_build
   expect read(["1 {each("mixed", "not-run", "PASSED", "")} a\n"]) fails :bad_outcome
-  expect read(["1 passed \n"]) fails :no_test
+  expect read(["1 passed{each("", " ", " \t ")}{each("\n", "\r\n")}"]) fails :no_test
 
   var batch = Batch.new()
   expect batch.add_line(concat(["1 passed ", [0xff], "\n"])) fails :not_utf8

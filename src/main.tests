@@ -352,6 +352,7 @@ table Piece   | text: Str {
   quoted      | `"\u{1b}"`
   null        | "\0"
   tab         | "a\ta"
+  space       | "a "
   escape      | "\u{1b}"
   c1_control  | "\u{9b}"
   direction   | "\u{202e}"
@@ -507,7 +508,8 @@ test "the prefix comes off the stored name, and what's left is quoted if need be
       ("t\ta", `"t\u{9}"`, `"t\u{9}a"`),
       ("t\ta", `"t`, `"t\u{9}a"`),
       (`t/"a\u{9}b"`, "t/", `"\"a\\u{9}b\""`),
-      ("t a", "t", " a"),
+      ("t a", "t", `" a"`),
+      ("t/a ", "t/", `"a "`),
       ("-x-y", "-x", "-y"),
       ("t/", "t/", "t/"),
     )

@@ -9,6 +9,7 @@ import ./main
 table Test   | start: Str | is_long: Bool {  // in the order of their names
   short      | "a"        | false
   tabbed     | "a\tb"     | false
+  padded     | "a "       | false
   spaced     | "a b"      | false
   long       | "a b"      | true
   doubled    | "aa"       | false
@@ -44,7 +45,8 @@ fn Test.shown(self, results: [Result], trim: Prefix?) -> Text {
     taken.push(name)
   }
 
-  if shown.has('\t') { `"` + shown.replace("\t", `\u{9}`) + `"` } else { shown }
+  is_quoted = shown.has('\t') or shown.trim_chars(" ") != shown
+  if is_quoted { `"` + shown.replace("\t", `\u{9}`) + `"` } else { shown }
 }
 
 const max_build = Int.max_value()

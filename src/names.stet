@@ -19,7 +19,7 @@ pub fn printed(name: Str) -> Text {
 }
 
 fn needs_quotes(name: Str) -> Bool {
-  if name.starts_with(`"`) { return true }
+  if name.starts_with(`"`) or name.starts_with(" ") or name.ends_with(" ") { return true }
   if name.bytes.all(byte => byte is ' '..='~') { return false }  // Most names needn't be decoded.
   name.chars.any(character => character.is_unsafe_to_print())
 }

@@ -2,7 +2,8 @@
 part of names
 
 spec fn printed_form(name: Str) -> [u8] {
-  if is_safe(name) and not name.starts_with(`"`) { return name.bytes }
+  has_outer_space = name.bytes.first() == ' ' or name.bytes.last() == ' '
+  if is_safe(name) and not name.starts_with(`"`) and not has_outer_space { return name.bytes }
   in_quotes(name.chars.remaining())
 }
 

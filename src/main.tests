@@ -646,6 +646,39 @@ test "a damaged marker is reported" with scenarios {
   })
 }
 
+fn bytes_of(path: Str) -> List<u8> { read_file_bytes(path) else panic("the test made that file") }
+
+fn expect_replaced(path: Str) {
+  before = files_on_disk()
+  for command in queries + ["db merge"] {
+    expect run_command(command) == complaint(3, "\"{path}\" has been replaced by another file")
+  }
+
+  expect files_on_disk() == before
+}
+
+test "a file that's overwritten by a sound one is reported until it's put back" with scenarios {
+  with_tool(() => {
+    for line in ["1 passed a\n", "2 failed a\n"] { _ = printed("db add", line) }
+    for line in ["1 passed a\n", "2 passed a\n"] { _ = printed("other add", line) }
+    path = "db/000002-000002.streaks"
+    backup = bytes_of(path)
+    write_file(path, bytes_of(each("db/000001-000001.streaks", "other/000002-000002.streaks")))
+    expect_replaced(path)
+
+    // The ninth batch sets off a merge.
+    for batch in 3..=9 {
+      expect run_command("db add", "{batch} passed b\n").exit_code == if batch < 9 { 0 } else { 3 }
+      expect_replaced(path)
+    }
+
+    write_file(path, backup)
+    expect printed("db began a") == "began at build 2, last seen at 2: a\n"
+    expect printed("db history b") == "3-9 passed\n"
+    for command in store_commands { _ = printed(command) }
+  })
+}
+
 test "an add is refused if a renamed file has taken the last batch number" with scenarios {
   with_tool(() => {
     _ = printed("db add nightly")

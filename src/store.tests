@@ -239,10 +239,8 @@ fn expect_no_silent_loss(lost: [Text], reported: [Text]) {
   for name in lost { io.rename("./{name}", "db/{name}") }
 }
 
-test "whatever writers did, reported results are all there unless a file is reported as lost" (
-  steps: Steps,
-) {
-  // Each batch has a test of its own.
+// Each batch has a test of its own. Returns those that were reported as added.
+fn take_steps(steps: Steps) -> List<Text> {
   add("db", [entry("first", "F")])
   var reported: List<Text> = ["first"]
   for at, (write, fault) in steps {
@@ -254,11 +252,62 @@ test "whatever writers did, reported results are all there unless a file is repo
     expect has_tests(reported)
   }
 
+  reported
+}
+
+fn sealed_names() -> List<Text> {
+  io.list_names("db").filter(name => name.ends_with(".streaks"))
+}
+
+test "whatever writers did, reported results are all there unless a file is reported as lost" (
+  steps: Steps,
+) {
+  reported = take_steps(steps)
+
   // Any run of neighboring files is lost, from one to all of them.
-  names = io.list_names("db").filter(name => name.ends_with(".streaks"))
+  names = sealed_names()
   for end in 1..=names.size {
     for start in 0..end { expect_no_silent_loss(names[start..end], reported) }
   }
 
+  expect has_tests(reported)
+}
+
+// A store that isn't refused has to have all of the results.
+fn refuses(reported: [Text]) -> Bool {
+  is_whole = has_tests(reported) catch _ { return true }
+  expect is_whole
+  false
+}
+
+test "whatever writers did before or after, a replaced file never hides reported results" (
+  steps: Steps,
+  target: u8,
+  source: u8,
+  later: List<Write>,
+) {
+  reported = take_steps(steps)
+  add("other", [entry("first", "P")])
+  names = sealed_names()
+  copies = names.map(name => io.read("db/{name}")) + [io.read("other/000001-000001.streaks")]
+  path: Path = "db/{names[target % names.size]}"
+  backup = io.read(path)
+  io.save(path, copies[source % copies.size])
+
+  is_refused = refuses(reported)
+  for write in later {
+    {
+      match write {
+        :add => add("db", [entry("later", "F")])
+        :merge(extent) => compact("db", extent)
+      }
+    } catch _ {
+      expect is_refused
+    }
+
+    expect refuses(reported) == is_refused
+  }
+
+  if is_refused { io.save(path, backup) }
   expect has_tests(reported)
 }

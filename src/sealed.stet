@@ -22,19 +22,29 @@ const full_block_size = 16 << 10
 
 pub data Damaged { file: Text }
 
+// Tells one sound file from another. It's the CRC-64 of the index, which has every block's
+// checksum, so it costs no more reading.
+pub type Fingerprint = u64
+
 // Seals what `next` returns, until that's none. The file appears whole and durable, or not at all.
-pub fn write<E>(path: Path, block_size: Size = full_block_size, next: fn() -> Entry? fails E) {
+pub fn write<E>(
+  path: Path,
+  block_size: Size = full_block_size,
+  next: fn() -> Entry? fails E,
+) -> Fingerprint {
   claim before io.save_with(to, durable, _) { to == path and durable }
   claim if succeeds { io.save_with returned _ }
 
+  var encoder = Encoder.new(block_size)
   io.save_with(path, add => {
-    var encoder = Encoder.new(block_size)
     while next() is some(entry) {
       if encoder.add(entry) is some(full_block) { add(full_block) }
     }
 
     add(encoder.finish())
   })
+
+  fingerprint_of(encoder.index)
 }
 
 // Turns entries into a file's bytes, a block at a time. `output` is all that it has returned.
@@ -102,6 +112,8 @@ fn Encoder.finish(edit self) -> List<u8> {
 
 fn checksum_of(bytes: [u8]) -> u32 { crc.crc32c(0, bytes) }
 
+fn fingerprint_of(index: [u8]) -> Fingerprint { crc.crc64(0, index) }
+
 data IndexRow { offset: Size, size: Size, checksum: u32, last_test: Text }
 
 // The file has no name from `start` up to just before `end`.
@@ -112,6 +124,7 @@ data Gap { start: Text = "", end: Text = "" }
 pub type Reader {
   file: io.File,
   index: List<IndexRow>,
+  pub readonly fingerprint: Fingerprint,
   next_block: Size = 0,
   unread: List<Entry> = [],
   names: Map<Int, List<Text>> = Map(),
@@ -128,14 +141,14 @@ pub fn open(path: Path) -> Reader {
   }
 
   file = io.open(path)
-  index = read_index(file)
-  Reader { file, index }
+  (index, fingerprint) = read_index(file)
+  Reader { file, index, fingerprint }
 }
 
-fn read_index(file: io.File) -> List<IndexRow> {
+fn read_index(file: io.File) -> (List<IndexRow>, Fingerprint) {
   claim every contents: Contents {
     if holds(file.name, contents) {
-      fails io.Error or (succeeds and contents.has_rows(result, contents.ends.size))
+      fails io.Error or (succeeds and contents.has_rows(result.0, contents.ends.size))
     }
   }
 
@@ -160,7 +173,8 @@ fn read_index(file: io.File) -> List<IndexRow> {
     if holds(file.name, contents) { contents.has_index(bytes, index_at) }
   }
 
-  parse_index(bytes, index_at) else fail damage_in(file)
+  rows = parse_index(bytes, index_at) else fail damage_in(file)
+  (rows, fingerprint_of(bytes))
 }
 
 // Returns the index's size and its checksum.

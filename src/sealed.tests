@@ -6,7 +6,8 @@ with Fs, Disk, FileInfo, FileControl = FakeDisk.new()
 
 fn seal(entries: [Entry], block_size: Size) {
   var left = entries.reversed()
-  write("file", block_size, () => left.pop())
+  fingerprint = write("file", block_size, () => left.pop())
+  expect open("file").fingerprint == fingerprint
 }
 
 fn read_all() -> List<Entry> {
@@ -29,6 +30,7 @@ test "the format, worked by hand" {
   index = concat([[6], crc.crc32c(0, bytes).le_bytes(), [1, 'a']])
   footer = concat([[7, 0, 0, 0, 0, 0, 0, 0], crc.crc32c(0, index).le_bytes(), "STREAKS1"])
   expect io.read("file") == bytes + index + footer
+  expect open("file").fingerprint == crc.crc64(0, index)
 }
 
 test "every test is read in order and found by name, whatever the size of a block" (
@@ -139,4 +141,14 @@ test "a file that has lost its start or its end is reported" {
       expect read_all() fails Damaged { file: "file" }
     }
   }
+}
+
+test "a change to one outcome in any block changes the fingerprint" {
+  var entries = ["a", "b", "c"].map(test => Entry { test, history: drawn("F") })
+  block_size = each(1, full_block_size)
+  seal(entries, block_size)
+  before = open("file").fingerprint
+  entries[each(0..3)].history = drawn("P")
+  seal(entries, block_size)
+  expect open("file").fingerprint != before
 }

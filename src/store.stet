@@ -43,7 +43,7 @@ pub fn add(folder: Path, take entries: List<Entry>) {
   _lock = io.lock(lock_path(folder))
   batch = layout.next_batch(settled_layout(folder).live)
   entries.reverse()
-  sealed.write(path_of(folder, Span { first: batch, last: batch }), next: () => entries.pop())
+  _ = sealed.write(path_of(folder, Span { first: batch, last: batch }), next: () => entries.pop())
   marker.raise(folder, batch)
 }
 
@@ -99,7 +99,7 @@ pub fn compact(folder: Path, extent: Extent) {
 
   if found.plan_merge(count) is some(plan) {
     var entries = open_files(folder, plan.sources).scan()
-    sealed.write(path_of(folder, plan.target), next: () => entries.next())
+    _ = sealed.write(path_of(folder, plan.target), next: () => entries.next())
     marker.raise(folder, plan.target.last)
     for span in plan.sources { io.remove(path_of(folder, span), durable: false) }
   } else {

@@ -113,7 +113,7 @@ test "builds on which nothing changes take no more room" {
 // What a writer leaves if it's killed between naming its file and syncing the folder.
 fn seal_and_get_killed(name: Str, take entries: List<Entry>) {
   entries.reverse()
-  sealed.write("db/pending", next: () => entries.pop())
+  _ = sealed.write("db/pending", next: () => entries.pop())
   io.rename("db/pending", "db/{name}", durable: false)
 }
 

@@ -1,7 +1,10 @@
 # Notes
 
 ## Open questions about the spec
-None.
+1. May a file be renamed to just the name of a lost one, to carry on with no backup? Say that
+   000001-000002.streaks is lost, and an old 000001-000001.streaks is renamed to cover batch 2. The folder
+   is then just as if the merged file had been overwritten. Rule 16 outranks the step, so the file is
+   reported as replaced, and README.md says to go one number further.
 
 ## Rules that must always hold
 1. Every test's outcome on every build is what was reported for it, whatever order the results
@@ -17,7 +20,7 @@ None.
 7. The store grows with the changes of outcome, and not with the number of builds.
 8. Once `add` has reported results, losing any sealed file that they depend on is reported, and never
    read as a shorter history. README.md lists the losses that can't be noticed.
-9. A kill, a power cut or a failing disk never makes a sound store look damaged.
+9. A kill, a power cut or a failing disk never makes a sound store look damaged, or a file replaced.
 10. No two tests print alike, a printed name finds its test, and no name can control a terminal.
 11. `triage` puts every failing test in exactly one group, and never excuses a failure with three
     `failed` builds as flaky.
@@ -27,6 +30,9 @@ None.
 14. `--trim` changes only how names are written. An answer has the same tests in the same order, with
     the same builds and counts.
 15. Tests whose names differ in any byte are never stored as one.
+16. Once `add` has reported results, replacing a sealed file that they depend on is reported, and never
+    read as other results. No later add or merge makes it pass for sound. README.md lists the
+    replacements that can't be noticed.
 
 ## Other rules that a user would notice
 - A build is a whole number from 0 to 2^63 - 1. An unused number is an untested build.
@@ -61,6 +67,8 @@ None.
   after it fails, it exits with 3, and the results are still stored.
 - If `add` seals its results but can't save the marker, it exits with 3 and prints no line. Queries
   see those results, and the next add or merge marks them.
+- `add` only reports a damaged or replaced file if it goes on to merge that file. It does open any file
+  that has no fingerprint yet, and stores nothing if the system won't let it read one.
 - If several runs of batches are missing, only the oldest is named.
 - An `add` with no results doesn't look at the store, so it reports no loss or damage.
 - Anyone who may write in the store's folder can replace the marker, whoever saved it last.

@@ -118,10 +118,17 @@ results are in, or give `--since` the last build that was triaged with all of it
 
 ## The files
 A sealed file never changes, and is named for the batches that it holds, as 000001-000009.streaks
-is. Beside them is a marker, newest-batch, which records the newest batch's number. src/sealed.stet,
-src/block.stet and src/marker.stet give the formats. If the names leave a gap or stop short of the
-marker, a file is reported as missing, and nothing is answered or changed until it's put back. A
-store with no marker, as earlier versions wrote, gets one from its next add of results or merge.
+is. Beside them is a marker, newest-batch, which records the newest batch's number and each file's
+fingerprint. src/sealed.stet, src/block.stet and src/marker.stet give the formats. A whole store can
+be copied or moved.
+
+If the names leave a gap or stop short of the marker, a file is reported as missing, and nothing is
+answered or changed until it's put back. If a file doesn't match the fingerprint for its name, it's
+reported as replaced by every query, `check` and `merge`, until the right one is put back. `add` still
+stores results meanwhile.
+
+Earlier versions wrote no marker, or one with no fingerprints. Such a store opens, and gets them from
+its next add of results or merge. Those versions may then call the marker damaged.
 
 Never copy a backup over a sound file. If its name has been taken, name it for the next free
 batch. Files whose numbers overlap are all read. If some cover all of another's, as they may after a
@@ -129,11 +136,14 @@ killed merge, the next add or merge combines every file under one more number. U
 leaves the covered ones out of the store's size. It never counts the marker.
 
 ### Carrying on with no backup
-1. Delete any sealed file that's damaged.
+1. Delete any sealed file that's damaged or has been replaced.
 2. If batches are reported as missing, rename a file next to them so that its numbers cover them. For
    `none has batch 4-5`, 000001-000003.streaks becomes 000001-000005.streaks. If no sealed file is
    left, delete newest-batch instead.
 3. Add the lost results again. Until then, answers leave them out.
+
+If step 2 gives a file just the name that a lost one had, it's reported as replaced. Don't delete it,
+but raise its last number by one more.
 
 If newest-batch is damaged, delete it, and run `merge` to make another.
 
@@ -146,6 +156,18 @@ If newest-batch is damaged, delete it, and run `merge` to make another.
   folder is replaced by an older copy.
 - That of a file whose numbers are all in other files' names. It only has results of its own if files
   were renamed or copied in by hand, so run `merge` after doing that.
+
+### Replacements that can't be noticed
+- That of a file whose name has no fingerprint yet. The next add of results or merge takes whatever
+  it finds there as the right file. There's none yet for:
+  - any file, while the marker is missing or is an earlier version's;
+  - a file that's newer than the marker, as after an add or merge that was stopped, or after putting an
+    old marker back;
+  - a file that was renamed or copied in by hand, so run `merge` after doing that;
+  - a file whose index was already damaged when its fingerprint was to be taken.
+- That of a file together with the marker, by ones that match each other.
+- That by a file with the same fingerprint. It's made from the blocks' checksums, so it misses about one
+  accident in four billion, and any deliberate forgery.
 
 ## What's proved
 The proofs cover every input, but don't say that a command finishes. It could still hang, run out of

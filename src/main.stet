@@ -262,6 +262,8 @@ fn main() -> u8 {
       Refused(refusal) => complain(1, refusal.message)
       store.NoResults(_) => complain(1, "no results are stored in \"{options.store.text()}\"")
       sealed.Damaged(damage) => complain(3, "\"{damage.file}\" is damaged")
+      store.Replaced(replaced) =>
+        complain(3, "\"{replaced.file}\" has been replaced by another file")
       layout.MissingBatches(gap) => {
         batches = report.range_text(gap.span.first, gap.span.last)
         complain(3, "a sealed file is missing: none has batch {batches}")

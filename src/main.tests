@@ -798,14 +798,14 @@ test "whatever fails, a merge of several blocks loses nothing" with scenarios {
   with_tool(() => {
     _ = printed("db add", two_blocks())
     _ = printed("db add late")
-    check_all_or_nothing("db merge", reads: reads + ["db check"])
+    check_all_or_nothing("db merge", reads: reads + ["db check"], ignored_files: renumbered)
   })
 }
 
 test "whatever fails, a merge loses nothing" with scenarios {
   with_tool(() => {
     for file in ["nightly", "late", "rerun"] { _ = printed("db add {file}") }
-    check_all_or_nothing("db merge", reads: reads + ["db check"])
+    check_all_or_nothing("db merge", reads: reads + ["db check"], ignored_files: renumbered)
   })
 }
 

@@ -1,51 +1,61 @@
 // The file that records a store's newest batch, since no gap shows that the newest files are lost.
+// It also has the sealed files' fingerprints, since nothing in a file ties it to its name.
 //
-//     file = the batch's number in 8 bytes, their CRC-32C
+//     file = the batch's number, seal..., the CRC-32C of all that in 4 bytes
+//     seal = a sealed file's first batch, its last batch, its fingerprint
 //
-// Both are little-endian. The marker may be behind the sealed files, but never ahead of them.
+// The other numbers take 8 bytes, and all are little-endian. Earlier versions wrote no seals. The
+// marker may be behind the sealed files, but never ahead of them.
 import crc
 import file_changes { SaveOptions }
 import io
-import ./sealed { Damaged }
+import ./layout { Span }
+import ./sealed { Damaged, Fingerprint }
 
 const file_name = "newest-batch"
-const file_size = 8 + 4
+const seal_size = 3 * 8
+
+// Which file belongs under a name.
+pub data Seal { span: Span, fingerprint: Fingerprint }
+
+pub data Marker { batch: Int = 0, seals: List<Seal> = [] } where batch >= 0
 
 fn path_in(folder: Path) -> Path { "{folder}/{file_name}" }
 
-// Returns 0 if there's no marker, as in a new store or one from before there were markers.
-pub fn load(folder: Path) -> Int {
+// Returns an empty marker if there's none, as in a new store or one from before there were markers.
+pub fn load(folder: Path) -> Marker {
   // One that's damaged or can't be read is never taken for a missing one.
   claim if succeeds {
     (last io.read(path_in(folder), _) returned bytes and decode(bytes) == result)
-      or (io.read(path_in(folder), _) failed io.Error { reason: :missing, .. } and result == 0)
+      or (io.read(path_in(folder), _) failed io.Error { reason: :missing, .. }
+        and result == Marker {})
   }
 
   path = path_in(folder)
-  damage = Damaged { file: path.display() }
-  bytes = io.read(path, max_bytes: file_size) catch problem {
-    match problem.reason {
-      :missing => return 0
-      :too_large => fail damage
-      else => fail problem
-    }
-  }
-
-  decode(bytes) else fail damage
+  bytes = io.read(path) catch io.Error { reason: :missing, .. } { return Marker {} }
+  decode(bytes) else fail Damaged { file: path.display() }
 }
 
-// The caller holds the store's lock, and has made the batch's file durable.
-pub fn raise(folder: Path, batch: Int) {
+// `seals` take the place of the old ones. The caller holds the store's lock, and has made the
+// batch's file durable.
+pub fn raise(folder: Path, batch: Int, seals: [Seal]) {
   claim never uses files except [files.read, save]
   claim before save(_, bytes) {
-    last load(folder) returned marked and marked < batch and decode(bytes) == batch
+    last load(folder) returned marked
+      and decode(bytes) is some(saved)
+      and saved.batch == max(marked.batch, batch)
+      and saved.seals == seals
+      and saved != marked
   }
 
   claim if succeeds {
-    (last load(folder) returned marked and batch <= marked) or save(folder, _) returned _
+    (last load(folder) returned marked and batch <= marked.batch and seals == marked.seals)
+      or save(folder, _) returned _
   }
 
-  if load(folder) < batch { save(folder, encode(batch)) }
+  marked = load(folder)
+  raised = Marker { batch: max(marked.batch, batch), seals }
+  if raised != marked { save(folder, encode(raised)) }
 }
 
 // `io.save` would refuse to replace another user's marker, and anyone who may write in the folder
@@ -56,21 +66,60 @@ fn save(folder: Path, bytes: [u8]) {
   file_changes.save_many(saves => saves.stage(opened, file_name, options, add => add(bytes)))
 }
 
-fn encode(batch: Int) -> List<u8> {
-  require batch >= 0
+fn encode(marker: Marker) -> List<u8> {
+  claim decode(result) == marker
 
-  number = u64(batch).le_bytes()
-  concat([number, crc.crc32c(0, number).le_bytes()])
+  var body = List<u8>()
+  body.put_le64(u64(marker.batch))
+  for at, seal in marker.seals {
+    invariant is_body(body, marker.batch, marker.seals[..at])
+
+    body.put_le64(u64(seal.span.first))
+    body.put_le64(u64(seal.span.last))
+    body.put_le64(seal.fingerprint)
+  }
+
+  concat([body, crc.crc32c(0, body).le_bytes()])
 }
 
-fn decode(bytes: [u8]) -> Int? {
-  batch = try Int.of(try bytes.le64(0))
-  if bytes == encode(batch) { batch } else { none }
+fn decode(bytes: [u8]) -> Marker? {
+  body = try bytes.slice(0, bytes.size - 4)
+  if bytes.le32(body.size) == crc.crc32c(0, body) { parse_body(body) } else { none }
 }
 
-// No marker that the store writes is taken for a damaged one, or for another batch.
-pub proof fn markers_read_back(batch: Int) {
-  require batch >= 0
+fn parse_body(body: [u8]) -> Marker? {
+  claim every marker: Marker {
+    if is_body(body, marker.batch, marker.seals) { result == marker }
+  }
 
-  claim decode(encode(batch)) == batch
+  if body.size % seal_size != 8 { return none }
+  var seals = List<Seal>()
+  for at in 0..body.size / seal_size {
+    invariant every marker: Marker {
+      if is_body(body, marker.batch, marker.seals) { seals == marker.seals[..at] }
+    }
+
+    start = 8 + at * seal_size
+    first = try Int.of(try body.le64(start))
+    last = try Int.of(try body.le64(start + 8))
+    if not (1 <= first <= last) { return none }
+    seals.push(Seal { span: Span { first, last }, fingerprint: try body.le64(start + 16) })
+  }
+
+  Marker { batch: try Int.of(try body.le64(0)), seals }
 }
+
+// The bytes before the checksum.
+spec fn is_body(body: [u8], batch: Int, seals: [Seal]) -> Bool {
+  body.size == 8 + seals.size * seal_size
+    and body.load_le64(0) == batch
+    and every at, seal in seals {
+      start = 8 + at * seal_size
+      body.load_le64(start) == seal.span.first
+        and body.load_le64(start + 8) == seal.span.last
+        and body.load_le64(start + 16) == seal.fingerprint
+    }
+}
+
+// No marker that the store writes is taken for a damaged one, or for another.
+pub proof fn markers_read_back(marker: Marker) { claim decode(encode(marker)) == marker }

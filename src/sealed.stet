@@ -136,7 +136,8 @@ pub fn open(path: Path) -> Reader {
   claim if succeeds { result.name() == path.display() }
   claim every contents: Contents {
     if holds(path.display(), contents) {
-      fails io.Error or (succeeds and result.is_at(contents, 0))
+      fails io.Error
+        or (succeeds and result.is_at(contents, 0) and result.fingerprint == contents.fingerprint())
     }
   }
 
@@ -148,7 +149,10 @@ pub fn open(path: Path) -> Reader {
 fn read_index(file: io.File) -> (List<IndexRow>, Fingerprint) {
   claim every contents: Contents {
     if holds(file.name, contents) {
-      fails io.Error or (succeeds and contents.has_rows(result.0, contents.ends.size))
+      fails io.Error
+        or (succeeds
+          and contents.has_rows(result.0, contents.ends.size)
+          and result.1 == contents.fingerprint())
     }
   }
 

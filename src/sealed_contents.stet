@@ -61,6 +61,8 @@ spec fn Contents.bytes(self) -> List<u8> {
   block.bytes_of("", @entries) + index + footer_for(index)
 }
 
+pub spec fn Contents.fingerprint(self) -> Fingerprint { crc.crc64_of(0, @index_bytes(@ends.size)) }
+
 spec fn footer_for(index: [u8]) -> List<u8> {
   (u64.of(index.size) else 0).le_bytes()[..] + checksum_bytes(index) + magic.bytes
 }

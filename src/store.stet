@@ -8,11 +8,14 @@ import file_changes
 import io
 import ./history { Build, Entry, History, merge }
 import ./layout { Layout, MergePlan, Span }
-import ./marker
+import ./marker { Seal }
 import ./outcome { Outcome, combine }
 import ./sealed { Contents }
 
 pub type NoResults {}
+
+// The file isn't the one that the store had under that name.
+pub data Replaced { file: Text }
 
 // Seals entries, which are in the order of their tests' names, as the next batch.
 pub fn add(folder: Path, take entries: List<Entry>) {
@@ -29,22 +32,26 @@ pub fn add(folder: Path, take entries: List<Entry>) {
 
   // It never saves over an earlier batch.
   claim before sealed.write(path, _, _) {
-    last read_layout(folder) returned found and any span: Span {
+    last read_layout(folder) returned (found, _) and any span: Span {
       span.first == span.last == layout.newest_batch(found.live) + 1
         and path == path_of(folder, span)
     }
   }
 
   // The batch is marked before it counts as added, but not before it's been saved.
-  claim before marker.raise(_, marked) { has_sealed(folder, marked) }
+  claim before marker.raise(_, marked, _) { has_sealed(folder, marked) }
   claim if succeeds { has_marked_new_file(folder) }
 
   io.make_folders(folder)
   _lock = io.lock(lock_path(folder))
-  batch = layout.next_batch(settled_layout(folder).live)
+  (found, marked) = settled_layout(folder)
+  batch = layout.next_batch(found.live)
+  var seals = seals_for(folder, found.files(), marked)
+  span = Span { first: batch, last: batch }
   entries.reverse()
-  _ = sealed.write(path_of(folder, Span { first: batch, last: batch }), next: () => entries.pop())
-  marker.raise(folder, batch)
+  fingerprint = sealed.write(path_of(folder, span), next: () => entries.pop())
+  seals.push(Seal { span, fingerprint })
+  marker.raise(folder, batch, seals)
 }
 
 pub type Extent = if_due | everything
@@ -65,7 +72,7 @@ pub fn compact(folder: Path, extent: Extent) {
 
   // The new file has a name of its own, which stands for the files that were opened for it.
   claim before sealed.write(path, _, _) {
-    last read_layout(folder) returned found
+    last read_layout(folder) returned (found, _)
       and last open_files(folder, spans) returned _
       and any plan: MergePlan {
         found.allows(plan) and spans == plan.sources and path == path_of(folder, plan.target)
@@ -81,33 +88,56 @@ pub fn compact(folder: Path, extent: Extent) {
   }
 
   // The marker is never ahead of the files, nor behind one that has become the only copy.
-  claim before marker.raise(_, marked) {
+  claim before marker.raise(_, marked, _) {
     has_sealed(folder, marked)
-      or (last read_layout(folder) returned found and marked == layout.newest_batch(found.live))
+      or (last read_layout(folder) returned (found, _)
+        and marked == layout.newest_batch(found.live))
   }
 
   claim before io.remove(_, _) { has_marked_new_file(folder) }
   claim if succeeds { marker.raise(folder, _) returned _ }
 
   _lock = lock_existing(folder, shared: false)
-  found = settled_layout(folder)
+  (found, marked) = settled_layout(folder)
   if found.live.is_empty() { fail NoResults {} }
   count = match extent {
     :if_due => layout.count_to_merge(found.live.map(span => size_of(folder, span)))
     :everything => found.live.size
   }
 
+  var batch = layout.newest_batch(found.live), seals = seals_for(folder, found.files(), marked)
   if found.plan_merge(count) is some(plan) {
-    var entries = open_files(folder, plan.sources).scan()
-    _ = sealed.write(path_of(folder, plan.target), next: () => entries.next())
-    marker.raise(folder, plan.target.last)
+    var entries = open_files(folder, plan.sources, seals).scan()
+
+    // If the marker still had a lost file of the same name, a kill could leave the new one looking
+    // replaced.
+    marker.raise(folder, batch, seals)
+    fingerprint = sealed.write(path_of(folder, plan.target), next: () => entries.next())
+    batch = plan.target.last
+    seals.push(Seal { span: plan.target, fingerprint })
+
+    // The sources stay in the marker until their removal has been synced.
+    marker.raise(folder, batch, seals)
     for span in plan.sources { io.remove(path_of(folder, span), durable: false) }
-  } else {
-    marker.raise(folder, layout.newest_batch(found.live))
+    seals.retain(seal => not plan.sources.has(seal.span))
   }
 
   _ = file_changes.remove_temps(folder)
   io.sync(folder)
+  marker.raise(folder, batch, seals)
+}
+
+// A file that's marked keeps its seal, whatever is under its name now. Any other is taken as it is,
+// unless it's too damaged to have a fingerprint.
+fn seals_for(folder: Path, files: [Span], marked: [Seal]) -> List<Seal> {
+  var seals = marked.filter(seal => files.has(seal.span))
+  for span in files {
+    if marked.any(seal => seal.span == span) { continue }
+    reader = sealed.open(path_of(folder, span)) catch sealed.Damaged(_) { continue }
+    seals.push(Seal { span, fingerprint: reader.fingerprint })
+  }
+
+  seals
 }
 
 fn size_of(folder: Path, span: Span) -> Size { io.open(path_of(folder, span)).size() }
@@ -123,7 +153,7 @@ fn lock_existing(folder: Path, shared: Bool) -> io.Lock {
 
 // A writer that was killed may have left a file whose name isn't durable yet. That has to be made
 // so before anything is built on it.
-fn settled_layout(folder: Path) -> Layout {
+fn settled_layout(folder: Path) -> (Layout, List<Seal>) {
   io.sync(folder)
   read_layout(folder)
 }
@@ -143,29 +173,32 @@ spec fn has_marked_new_file(folder: Path) -> Bool {
   last marker.raise(folder, marked) returned _ and has_sealed(folder, marked)
 }
 
-fn read_layout(folder: Path) -> Layout {
+// Also returns the marker's seals.
+fn read_layout(folder: Path) -> (Layout, List<Seal>) {
   // No sealed file in the folder is overlooked.
   claim if succeeds {
     last io.list_names(folder) returned names and every name in names {
-      if Span.of_file(name) returns some(span) { result.has(span) }
+      if Span.of_file(name) returns some(span) { result.0.has(span) }
     }
   }
 
-  claim if succeeds { result.is_whole() }
-  claim if succeeds { reaches_marker(folder, result) }
+  claim if succeeds { result.0.is_whole() }
+  claim if succeeds { reaches_marker(folder, result.0) }
 
   // The live files are really there, and are never taken for covered ones.
   claim if succeeds {
-    last io.list_names(folder) returned names
-      and every span in result.live { names.has(span.file_name()) and not result.covered.has(span) }
+    last io.list_names(folder) returned names and every span in result.0.live {
+      names.has(span.file_name()) and not result.0.covered.has(span)
+    }
   }
 
   files = io.list_names(folder).filter_map(name => Span.of_file(name))
-  layout.arrange(files, marked: marker.load(folder))
+  marked = marker.load(folder)
+  (layout.arrange(files, marked.batch), marked.seals)
 }
 
 spec fn reaches_marker(folder: Path, found: Layout) -> Bool {
-  last marker.load(folder) returned marked and marked <= layout.newest_batch(found.live)
+  last marker.load(folder) returned marked and marked.batch <= layout.newest_batch(found.live)
 }
 
 fn path_of(folder: Path, span: Span) -> Path { "{folder}/{span.file_name()}" }
@@ -185,20 +218,20 @@ pub fn open(folder: Path) -> Snapshot {
   }
 
   claim if succeeds {
-    last read_layout(folder) returned found and reaches_marker(folder, found)
+    last read_layout(folder) returned (found, _) and reaches_marker(folder, found)
   }
 
   _lock = lock_existing(folder, shared: true)
-  found = read_layout(folder)
+  (found, marked) = read_layout(folder)
   if found.live.is_empty() { fail NoResults {} }
-  Snapshot { ..open_files(folder, found.files()), covered_count: found.covered.size }
+  Snapshot { ..open_files(folder, found.files(), marked), covered_count: found.covered.size }
 }
 
-fn open_files(folder: Path, spans: [Span]) -> Snapshot {
+fn open_files(folder: Path, spans: [Span], seals: [Seal]) -> Snapshot {
   claim never uses files except [files.read]
   claim if succeeds { are_named(result.readers, folder, spans) }
   claim every files: List<Contents> {
-    if are_saved(files, folder, spans) {
+    if are_saved(files, folder, spans) and are_expected(files, spans, seals) {
       fails io.Error or (succeeds and are_at_start(result.readers, files))
     }
   }
@@ -209,7 +242,13 @@ fn open_files(folder: Path, spans: [Span]) -> Snapshot {
       if are_saved(files, folder, spans) { are_at_start(readers, files[..at]) }
     }
 
-    readers.push(sealed.open(path_of(folder, span)))
+    path = path_of(folder, span)
+    reader = sealed.open(path)
+    if seals.any(seal => seal.span == span and seal.fingerprint != reader.fingerprint) {
+      fail Replaced { file: path.display() }
+    }
+
+    readers.push(reader)
   }
 
   Snapshot { readers }

@@ -129,7 +129,7 @@ test "a power cut in the add after a killed one leaves no gap" {
 test "a power cut in the merge after a killed one loses nothing" {
   add_overlapping_batches()
   seal_and_get_killed("000001-000003.streaks", merged_batches())
-  Disk.power_loss_after = each(0..12)
+  Disk.power_loss_after = each(0..=40)
   compact("db", :everything) catch io.Error(_) {}
   Disk.restart(each(0..20))
   expect open("db").scan().list() == merged_batches()
@@ -179,7 +179,7 @@ test "a merge that takes a new number is marked before it removes a file" {
   add("db", [entry("a", "F")])
   seal_and_get_killed("000001-000002.streaks", [entry("b", "F")])
   io.sync("db")
-  _ = finishes(:power_cut(each(0..=20), each(0..4)), () => compact("db", :everything))
+  _ = finishes(:power_cut(each(0..=40), each(0..4)), () => compact("db", :everything))
   expect has_tests(["a", "b"])
   if io.exists("db/000001-000003.streaks") {
     expect_no_silent_loss(["000001-000003.streaks"], ["a", "b"])
@@ -212,7 +212,7 @@ test "however the files' numbers overlap, every result in them is read and kept"
 }
 
 type Write = add | merge(Extent)
-type Changes = Int where 0 <= it <= 20  // how many changes to the disk come before a fault
+type Changes = Int where 0 <= it <= 40  // how many changes to the disk come before a fault
 type Fault = power_cut(Changes, seed: Size) | failed_change(Changes)
 type Steps = List<(Write, Fault?)> where it.size <= 20
 
@@ -275,7 +275,7 @@ test "whatever writers did, reported results are all there unless a file is repo
 
 // A store that isn't refused has to have all of the results.
 fn refuses(reported: [Text]) -> Bool {
-  is_whole = has_tests(reported) catch _ { return true }
+  is_whole = has_tests(reported) catch Replaced(_) { return true }
   expect is_whole
   false
 }
@@ -301,7 +301,7 @@ test "whatever writers did before or after, a replaced file never hides reported
         :add => add("db", [entry("later", "F")])
         :merge(extent) => compact("db", extent)
       }
-    } catch _ {
+    } catch Replaced(_) {
       expect is_refused
     }
 

@@ -123,6 +123,15 @@ spec fn are_saved(files: [Contents], folder: Path, spans: [Span]) -> Bool {
     and every at, span in spans { sealed.holds(path_of(folder, span).display(), files[at]) }
 }
 
+// Each file is the one that the seals have for its name, if they have any.
+spec fn are_expected(files: [Contents], spans: [Span], seals: [Seal]) -> Bool {
+  files.size == spans.size and every at, span in spans {
+    every seal in seals {
+      if seal.span == span { seal.fingerprint == files[at].fingerprint() }
+    }
+  }
+}
+
 spec fn are_named(readers: [sealed.Reader], folder: Path, spans: [Span]) -> Bool {
   readers.size == spans.size
     and every at, span in spans { readers[at].name() == path_of(folder, span).display() }

@@ -731,6 +731,21 @@ test "damage where a short name could be stored is reported, and not taken for n
   })
 }
 
+test "a merge reports damage in a store's only file" with scenarios {
+  with_tool(() => {
+    _ = printed("db add", "1 failed a\n")
+    write_file("db/000001-000001.streaks", bytes_of("db/000001-000001.streaks")[..10])
+    expect run_command("db merge") == complaint(3, "\"db/000001-000001.streaks\" is damaged")
+
+    // This store has no marker, and only a block is damaged.
+    write_file(
+      "old/000001-000001.streaks",
+      "\0\u{6}odd\t14\u{3}\0\0\u{2}\0\u{3}\0\u{f}%pAK\u{6}old\t14\u{c}\0\0\0\0\0\0\0y2\0nSTREAKS1",
+    )
+    expect run_command("old merge") == complaint(3, "\"old/000001-000001.streaks\" is damaged")
+  })
+}
+
 const reads: List<Text> = ["db history a", "db history b", "db history c"]
 
 // An add or a merge that's run again may take one more batch number, which the marker then has.

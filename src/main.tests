@@ -746,6 +746,36 @@ test "a merge reports damage in a store's only file" with scenarios {
   })
 }
 
+type FileCount = Int where 1 <= it <= 3
+type Damage = flip_from_start(u16) | flip_from_end(u16) | cut(u16) | overwrite
+
+test "a merge refuses any damage as check does, and changes nothing" (
+  count: FileCount,
+  target: u8,
+  damage: Damage,
+) with scenarios {
+  with_tool(() => {
+    _ = printed("other add nightly")
+    for _ in 0..count { _ = printed("db add", two_blocks()) }
+    paths = files_on_disk().keys().filter(path => path.starts_with("db/")).sorted()
+    path = paths[target % paths.size]
+    var bytes = bytes_of(path)
+    match damage {
+      :flip_from_start(at) => bytes[at % bytes.size] ^= 1
+      :flip_from_end(at) => bytes[bytes.size - 1 - at % bytes.size] ^= 1
+      :cut(size) => bytes.truncate(size % bytes.size)
+      :overwrite => bytes = bytes_of("other/000001-000001.streaks")
+    }
+
+    write_file(path, bytes)
+    before = files_on_disk()
+    checked = run_command("db check")
+    expect checked.exit_code == 3 and checked.stderr.contains(path)
+    expect run_command("db merge") == checked
+    expect files_on_disk() == before
+  })
+}
+
 const reads: List<Text> = ["db history a", "db history b", "db history c"]
 
 // An add or a merge that's run again may take one more batch number, which the marker then has.

@@ -37,7 +37,7 @@ is the store:
 | `began [TEST] [--at BUILD]` | Prints where a test's failure began, or every failing test's. `--at` ignores later builds, to find a failure that has been mended. |
 | `flips [--top N] [--from BUILD] [--to BUILD]` | Prints the tests that flip most, ten by default, each after its number of flips. |
 | `triage BUILD [--since BASE] [--window N] [--all]` | Prints what's new, old, flaky and fixed on a build, as described below. |
-| `merge` | Merges all the sealed files into one. |
+| `merge` | Merges all the sealed files into one. It reports any damage as `check` does, even if there's only one file. |
 | `check` | Reads every file for damage, and prints the store's size. |
 
 The exit code is 1 for bad input or an unknown test or store, 2 for a bad command line, 3 for a

@@ -120,6 +120,9 @@ pub fn compact(folder: Path, extent: Extent) {
     marker.raise(folder, batch, seals)
     for span in plan.sources { io.remove(path_of(folder, span), durable: false) }
     seals.retain(seal => not plan.sources.has(seal.span))
+  } else if extent == :everything {
+    // There's nothing to merge, but success still has to mean that the store is sound.
+    _ = open_files(folder, found.files(), seals).check()
   }
 
   _ = file_changes.remove_temps(folder)

@@ -1,4 +1,5 @@
 // These tests run the real main on a simulated machine.
+import crc
 import printf
 import server/scenarios {
   CommandResult, check_all_or_nothing, check_concurrent, read_file_bytes, remove_file, run_command,
@@ -541,12 +542,12 @@ test "names that differ only in how they end are different tests" with scenarios
   })
 }
 
+const old_file =
+  "\0\u{6}old\t14\u{3}\0\0\u{2}\0\u{3}\0\u{f}%pAK\u{6}old\t14\u{c}\0\0\0\0\0\0\0y2\0nSTREAKS1"
+
 test "a file that an earlier version wrote is read, and its names are quoted" with scenarios {
   with_tool(() => {
-    write_file(
-      "db/000001-000001.streaks",
-      "\0\u{6}old\t14\u{3}\0\0\u{2}\0\u{3}\0\u{f}%pAK\u{6}old\t14\u{c}\0\0\0\0\0\0\0y2\0nSTREAKS1",
-    )
+    write_file("db/000001-000001.streaks", old_file)
     expect printed("db flips") == `1 "old\u{9}14"` + "\n"
     expect printed("db add", "1 passed a\n") == "added 1 result of 1 test\n"
     expect printed("db check") == "2 tests, 5 streaks, 2 files, 82 bytes\n"
@@ -676,6 +677,84 @@ test "a file that's overwritten by a sound one is reported until it's put back" 
     expect printed("db began a") == "began at build 2, last seen at 2: a\n"
     expect printed("db history b") == "3-9 passed\n"
     for command in store_commands { _ = printed(command) }
+  })
+}
+
+fn move_file(from: Str, to: Str) {
+  write_file(to, bytes_of(from))
+  remove_file(from)
+}
+
+test "a store that's moved still opens, and still notices a replaced file" with scenarios {
+  with_tool(() => {
+    for file in ["nightly", "late"] { _ = printed("first add {file}") }
+    for name in ["000001-000001.streaks", "000002-000002.streaks", "newest-batch"] {
+      move_file("first/{name}", "db/{name}")
+    }
+
+    expect printed("db history a") == "1-3 passed\n4 not-run\n5 mixed\n"
+    write_file("db/000001-000001.streaks", bytes_of("db/000002-000002.streaks"))
+    expect_replaced("db/000001-000001.streaks")
+  })
+}
+
+// Leaves a store of one batch as either of the earlier versions would have.
+fn add_without_fingerprints() {
+  _ = printed("db add nightly")
+  remove_file("db/newest-batch")
+  if each(false, true) {
+    number = u64(1).le_bytes()
+    write_file("db/newest-batch", concat([number, crc.crc32c(0, number).le_bytes()]))
+  }
+}
+
+test "an earlier version's files are protected from the next add or merge" with scenarios {
+  with_tool(() => {
+    add_without_fingerprints()
+    for query in queries { _ = printed(query) }
+    _ = printed(each("db add late", "db merge"))
+    write_file("db/000001-000001.streaks", old_file)
+    expect_replaced("db/000001-000001.streaks")
+  })
+}
+
+test "a file that was damaged before it had a fingerprint can be put back after an add"
+    with scenarios {
+  with_tool(() => {
+    add_without_fingerprints()
+    whole = bytes_of("db/000001-000001.streaks")
+    var damaged = copy whole
+    damaged[each(0..whole.size)] ^= 1
+    write_file("db/000001-000001.streaks", damaged)
+    _ = printed("db add late")
+    expect run_command("db check") == complaint(3, "\"db/000001-000001.streaks\" is damaged")
+
+    write_file("db/000001-000001.streaks", whole)
+    expect printed("db history a") == "1-3 passed\n4 not-run\n5 mixed\n"
+  })
+}
+
+test "a backup is read under the next free batch, or a name that a merge has freed" with scenarios {
+  with_tool(() => {
+    _ = printed("backup add rerun")
+    for command in ["db add nightly", "db add late", "db merge"] { _ = printed(command) }
+    path = each("db/000001-000001.streaks", "db/000003-000003.streaks")
+    move_file("backup/000001-000001.streaks", path)
+    _ = printed(each("db check", "db merge", "db add late"))
+    expect printed("db history a") == "1-3 passed\n4 not-run\n5 mixed\n6 failed\n"
+  })
+}
+
+test "a file that's renamed to just a lost file's name needs one more number" with scenarios {
+  with_tool(() => {
+    _ = printed("backup add nightly")
+    for command in ["db add nightly", "db add late", "db merge"] { _ = printed(command) }
+    move_file("backup/000001-000001.streaks", "db/000001-000002.streaks")
+    expect_replaced("db/000001-000002.streaks")
+
+    move_file("db/000001-000002.streaks", "db/000001-000003.streaks")
+    _ = printed("db add late")
+    expect printed("db history a") == "1-3 passed\n4 not-run\n5 mixed\n"
   })
 }
 

@@ -228,6 +228,11 @@ fn finishes<E>(fault: Fault?, work: fn() fails E | io.Error) -> Bool {
   has_finished
 }
 
+fn each_fault() -> Fault {
+  changes = each(0..=40)
+  if each(false, true) { :failed_change(changes) } else { :power_cut(changes, each(0..4)) }
+}
+
 fn has_tests(tests: [Text]) -> Bool {
   snapshot = open("db")
   tests.all(test => snapshot.find(test) == drawn("F"))
@@ -310,4 +315,39 @@ test "whatever writers did before or after, a replaced file never hides reported
 
   if is_refused { io.save(path, backup) }
   expect has_tests(reported)
+}
+
+test "a merge that's stopped as it takes a lost file's name leaves nothing looking replaced" {
+  for test in ["a", "b"] { add("db", [entry(test, "P")]) }
+  compact("db", :everything)
+  io.remove("db/000001-000002.streaks")
+  seal_and_get_killed("000001-000001.streaks", [entry("a", "F")])
+  seal_and_get_killed("000002-000002.streaks", [entry("b", "F")])
+  io.sync("db")
+
+  _ = finishes(each_fault(), () => compact("db", :everything))
+  expect has_tests(["a", "b"])
+}
+
+test "the sources that a stopped merge leaves are still protected" {
+  add_overlapping_batches()
+  add("other", [entry("b", "F")])
+  sources = sealed_names()
+  _ = finishes(each_fault(), () => compact("db", :everything))
+  for name in sealed_names().filter(name => sources.has(name)) {
+    backup = io.read("db/{name}")
+    io.copy_file("other/000001-000001.streaks", "db/{name}")
+    expect open("db") fails Replaced { file: "db/{name}" }
+    io.save("db/{name}", backup)
+  }
+}
+
+test "a merge that spares a replaced file doesn't make it pass for sound" {
+  add("db", [entry("a", "PF".repeat(200))])
+  add("other", [entry("a", "FP".repeat(200))])
+  io.copy_file("other/000001-000001.streaks", "db/000001-000001.streaks")
+  for _ in 2..=9 { add("db", [entry("b", "F")]) }
+  compact("db", :if_due)
+  expect sealed_names() == ["000001-000001.streaks", "000002-000009.streaks"]
+  expect open("db") fails Replaced { file: "db/000001-000001.streaks" }
 }

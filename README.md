@@ -207,8 +207,13 @@ proved from end to end that they lose no result.
   as missing if no name has them. A file's name reads back as the batches that it was named for.
 - The marker is brought up to the new file before an add succeeds, and before a merge removes anything.
   It never goes down, or past the files that have been saved.
-- A marker's bytes read back as the same number, and an unreadable marker is never taken for a missing
-  one. Saving those bytes is only tested.
+- A marker's bytes read back as the same number and fingerprints, and an unreadable marker is never
+  taken for a missing one. Saving those bytes is only tested.
+- No query or merge takes results from a file if the marker has another fingerprint for its name. Files
+  that are intact and match the marker are never refused as replaced.
+- An add keeps the marker's fingerprint for every file in the folder, and a merge for every file that it
+  spares. Each records one for the file that it writes. It's only tested that this is the one which the
+  file reads back with, and that files which had none get one.
 - A new batch is numbered after all the others. A merged file never takes another's name. Its name
   covers the batches of the files that were opened for it, and no other stored batch.
 - A sealed file is only removed by a merge that opened it, and only once that merge has been saved.
@@ -277,7 +282,8 @@ queries themselves, as is the rule that `--trim` changes nothing else in an answ
 - That adds and merges survive a kill, a power cut, a failing disk and each other, in simulation, and
   that a merge clears away what a killed one left.
 - That none of those faults makes a sound store look damaged, or lets a later loss of files hide
-  results that were reported.
+  results that were reported. The same goes for a file that's replaced.
+- That `merge` reports the damage that `check` does.
 - That damage is reported: each flipped bit and each cut of a small file and of the marker, and some
   in large blocks.
 - That the bytes on disk stay those of today's format, by examples that were worked by hand.

@@ -42,6 +42,13 @@ pub fn add(folder: Path, take entries: List<Entry>) {
   claim before marker.raise(_, marked, _) { has_sealed(folder, marked) }
   claim if succeeds { has_marked_new_file(folder) }
 
+  // It can't make a replaced file pass for sound.
+  claim before marker.raise(_, _, seals) {
+    last read_layout(folder) returned (found, marked) and every seal in marked {
+      if found.has(seal.span) { seals.has(seal) }
+    }
+  }
+
   io.make_folders(folder)
   _lock = io.lock(lock_path(folder))
   (found, marked) = settled_layout(folder)
@@ -97,6 +104,21 @@ pub fn compact(folder: Path, extent: Extent) {
   claim before io.remove(_, _) { has_marked_new_file(folder) }
   claim if succeeds { marker.raise(folder, _) returned _ }
 
+  // A replaced file is never merged, and one that's spared keeps its seal.
+  claim before open_files(_, spans, seals) {
+    last read_layout(folder) returned (_, marked) and every seal in marked {
+      if spans.has(seal.span) { seals.has(seal) }
+    }
+  }
+
+  claim before marker.raise(_, _, seals) {
+    last read_layout(folder) returned (found, marked) and every seal in marked {
+      if found.has(seal.span) and not seals.has(seal) {
+        last open_files(folder, spans) returned _ and spans.has(seal.span)
+      }
+    }
+  }
+
   _lock = lock_existing(folder, shared: false)
   (found, marked) = settled_layout(folder)
   if found.live.is_empty() { fail NoResults {} }
@@ -133,6 +155,12 @@ pub fn compact(folder: Path, extent: Extent) {
 // A file that's marked keeps its seal, whatever is under its name now. Any other is taken as it is,
 // unless it's too damaged to have a fingerprint.
 fn seals_for(folder: Path, files: [Span], marked: [Seal]) -> List<Seal> {
+  claim if succeeds {
+    every seal in marked {
+      if files.has(seal.span) { result.has(seal) }
+    }
+  }
+
   var seals = marked.filter(seal => files.has(seal.span))
   for span in files {
     if marked.any(seal => seal.span == span) { continue }
@@ -173,7 +201,12 @@ spec fn has_sealed(folder: Path, batch: Int) -> Bool {
 }
 
 spec fn has_marked_new_file(folder: Path) -> Bool {
-  last marker.raise(folder, marked) returned _ and has_sealed(folder, marked)
+  last marker.raise(folder, marked, seals) returned _
+    and has_sealed(folder, marked)
+    and last sealed.write(path, _, _) returned fingerprint
+    and any seal in seals {
+      path == path_of(folder, seal.span) and seal.fingerprint == fingerprint
+    }
 }
 
 // Also returns the marker's seals.
@@ -187,6 +220,9 @@ fn read_layout(folder: Path) -> (Layout, List<Seal>) {
 
   claim if succeeds { result.0.is_whole() }
   claim if succeeds { reaches_marker(folder, result.0) }
+  claim if succeeds {
+    last marker.load(folder) returned marked and result.1 == marked.seals
+  }
 
   // The live files are really there, and are never taken for covered ones.
   claim if succeeds {
@@ -224,6 +260,13 @@ pub fn open(folder: Path) -> Snapshot {
     last read_layout(folder) returned (found, _) and reaches_marker(folder, found)
   }
 
+  // It never answers from a file that the marker has another fingerprint for.
+  claim if succeeds {
+    last marker.load(folder) returned marked
+      and last open_files(folder, spans) returned _
+      and match_seals(result.readers, spans, marked.seals)
+  }
+
   _lock = lock_existing(folder, shared: true)
   (found, marked) = read_layout(folder)
   if found.live.is_empty() { fail NoResults {} }
@@ -233,6 +276,7 @@ pub fn open(folder: Path) -> Snapshot {
 fn open_files(folder: Path, spans: [Span], seals: [Seal]) -> Snapshot {
   claim never uses files except [files.read]
   claim if succeeds { are_named(result.readers, folder, spans) }
+  claim if succeeds { match_seals(result.readers, spans, seals) }
   claim every files: List<Contents> {
     if are_saved(files, folder, spans) and are_expected(files, spans, seals) {
       fails io.Error or (succeeds and are_at_start(result.readers, files))

@@ -132,6 +132,15 @@ spec fn are_expected(files: [Contents], spans: [Span], seals: [Seal]) -> Bool {
   }
 }
 
+// The same, for files that are open.
+spec fn match_seals(readers: [sealed.Reader], spans: [Span], seals: [Seal]) -> Bool {
+  readers.size == spans.size and every at, span in spans {
+    every seal in seals {
+      if seal.span == span { seal.fingerprint == readers[at].fingerprint }
+    }
+  }
+}
+
 spec fn are_named(readers: [sealed.Reader], folder: Path, spans: [Span]) -> Bool {
   readers.size == spans.size
     and every at, span in spans { readers[at].name() == path_of(folder, span).display() }

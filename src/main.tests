@@ -280,6 +280,28 @@ test "one bad line or file refuses the whole batch" with scenarios {
   })
 }
 
+fn fail_disk_call(at: Int) {
+  scenarios.main_host().edit_disk(disk => { disk.failing_calls = [at] })
+}
+
+test "a failing disk under an input file isn't bad input" with scenarios {
+  with_tool(() => {
+    fail_disk_call(0)
+    expect run_command("db add nightly")
+      == complaint(3, "\"nightly\": the system reported an error")
+    expect run_command("db check") == complaint(1, "no results are stored in \"db\"")
+  })
+}
+
+test "a failing disk under standard input isn't bad input" with scenarios {
+  with_tool(() => {
+    Stdin.read_into.answer_next(:failed(:other))
+    expect run_command("db add", nightly)
+      == complaint(3, "\"standard input\": the system reported an error")
+    expect run_command("db check") == complaint(1, "no results are stored in \"db\"")
+  })
+}
+
 test "a question that can't be answered is refused" with scenarios {
   with_tool(() => {
     _ = printed("db add nightly")

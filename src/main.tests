@@ -302,6 +302,27 @@ test "a failing disk under standard input isn't bad input" with scenarios {
   })
 }
 
+test "whichever call the disk fails, a script that retries on 3 stores its batch" with scenarios {
+  with_tool(() => {
+    fail_disk_call(each(0..100))
+    var outcome = run_command("db add nightly late")
+    scenarios.main_host().edit_disk(disk => disk.failing_calls.clear())
+    if outcome.exit_code == 3 { outcome = run_command("db add nightly late") }
+    expect outcome == CommandResult { stdout: "added 8 results of 3 tests\n" }
+    expect printed("db history a") == "1-3 passed\n4 not-run\n5 mixed\n"
+  })
+}
+
+test "an input that's missing, forbidden or a folder is bad input" with scenarios {
+  with_tool(() => {
+    write_file("folder/file", late)
+    scenarios.main_host().edit_disk(disk => disk.denied.push("rerun"))
+    expect run_command("db add nightly {each("lost", "late/lost", "rerun", "folder")}").exit_code
+      == 1
+    expect run_command("db check") == complaint(1, "no results are stored in \"db\"")
+  })
+}
+
 test "a question that can't be answered is refused" with scenarios {
   with_tool(() => {
     _ = printed("db add nightly")

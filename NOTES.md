@@ -5,6 +5,8 @@
    000001-000002.streaks is lost, and an old 000001-000001.streaks is renamed to cover batch 2. The folder
    is then just as if the merged file had been overwritten. Rule 16 outranks the step, so the file is
    reported as replaced, and README.md says to go one number further.
+2. Should a standard input that's closed, or only open for writing, give exit code 1? Stet reports it just
+   as it does an I/O error, so it gives 3. A needless retry does less harm than a dropped batch.
 
 ## Rules that must always hold
 1. Every test's outcome on every build is what was reported for it, whatever order the results

@@ -130,6 +130,8 @@ fn add_results(folder: Path, files: [cli.File]) {
     if files.is_empty() { read_results(io.stdin(), edit results) }
     for file in files { read_results(io.reader(file.path()), edit results) }
   } catch io.Error(problem) {
+    // A failing disk gives `:other`. The input may be good then, so it's worth another try.
+    if problem.reason == :other { fail problem }
     fail Refused { message: "{problem}" }
   }
 

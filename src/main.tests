@@ -323,6 +323,16 @@ test "an input that's missing, forbidden or a folder is bad input" with scenario
   })
 }
 
+test "a store's path may end in a dot" with scenarios {
+  with_tool(() => {
+    expect run_command("new/. check").exit_code == 1
+    expect printed("new/. add", "1 failed a\n") == "added 1 result of 1 test\n"
+    expect printed("new/. check") == "1 test, 2 streaks, 1 file, 35 bytes\n"
+    _ = printed("db add", "1 passed rejects  \n2 failed rejects  \n")
+    expect printed("db/. began 'rejects  '") == "began at build 2, last seen at 2: \"rejects  \"\n"
+  })
+}
+
 test "a question that can't be answered is refused" with scenarios {
   with_tool(() => {
     _ = printed("db add nightly")

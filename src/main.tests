@@ -333,6 +333,26 @@ test "a store's path may end in a dot" with scenarios {
   })
 }
 
+type PathEnding = List<Bool> where it.size <= 6
+
+test "every command gives the same answer, however the store's path is spelled" (ending: PathEnding)
+    with scenarios {
+  start = each("", "./", "/here/", "/here/./", "db/../")
+  path = "{start}new" + ending.map(has_dot => if has_dot { "/." } else { "/" }).join("")
+  with_tool(() => {
+    write_file("db/notes.txt", "")
+
+    // The first time around, there's no store until the last command.
+    for command in store_commands + ["db add nightly"] + store_commands {
+      plain = run_command(command)
+      spelled = run_command(path + command.trim_prefix("db"))
+      expect (spelled.exit_code, spelled.stdout) == (plain.exit_code, plain.stdout)
+    }
+
+    expect printed("new check") == printed("db check")
+  })
+}
+
 test "a question that can't be answered is refused" with scenarios {
   with_tool(() => {
     _ = printed("db add nightly")

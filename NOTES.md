@@ -78,4 +78,5 @@
 - A query whose output pipe is closed, as by `head`, ends quietly with 141.
 - A query or a merge opens all of its files at once. If merges keep failing until there are more than
   the system lets it open, that limit has to be raised for one merge.
+- A store's path may end in `/` or `/.`, and means the same folder.
 - Other files in the store's folder are left alone.

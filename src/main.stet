@@ -257,9 +257,23 @@ fn complain(exit_code: u8, message: Str) -> u8 {
   io.report(exit_code, "streaks: {system.unquoted_line(message)}")
 }
 
+// Takes "db/." as "db". No name can be added to a Path that ends in "/.", since Stet reserves
+// "/./".
+fn folder_of(argument: cli.File) -> Path {
+  if not argument.text().ends_with("/.") { return argument.path() }
+  parts = argument.setting().split_settings("/")
+  first = parts.first() else panic("a split has at least one part")
+  var folder: system.Setting = if first.is_empty() { "/" } else { first }
+  for name in parts[1..] {
+    if name != "." { folder = folder.join_path(name) }
+  }
+
+  "{folder}"
+}
+
 fn main() -> u8 {
   options = cli.read<Options>("streaks") catch e { return cli.report(e) }
-  run(options.store.path(), options.command) catch e {
+  run(folder_of(options.store), options.command) catch e {
     match e {
       Refused(refusal) => complain(1, refusal.message)
       store.NoResults(_) => complain(1, "no results are stored in \"{options.store.text()}\"")

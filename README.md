@@ -53,11 +53,11 @@ The spaces and tabs after the outcome only separate it from the name, so a name 
 Everything from there to the line's LF or CR LF is the name, including any spaces at its end.
 
 A name is printed in double quotes if it begins with one, begins or ends with a space, or has a
-character that could control a terminal. Inside the quotes, spaces stay as they are, as in
-`"rejects "`. A control character is written as in `"a\u{1b}b"`, a double quote as `\"`
-and a backslash as `\\`. A TEST that's exactly how a name is printed means that name, and any other
-is taken as it stands. Put `--` before one that looks like an option, such as `--help`. Lines of
-input are never unquoted.
+character that could control a terminal. Inside the quotes, such a character is written as in
+`"a\u{1b}b"`, a double quote as `\"` and a backslash as `\\`. Spaces stay as they are, as in
+`"rejects "`. A TEST that's exactly how a name is printed means that name, and any other is taken as it
+stands. Put `--` before one that looks like an option, such as `--help`. Lines of input are never
+unquoted.
 
 With 50,000 tests and 1,100 builds, of which one test in a hundred was flaky, the merged store took
 770 KB. Adding a build took about 50 ms, a query about one test 2 ms, and one about all tests 30 ms.
@@ -210,8 +210,8 @@ proved from end to end that they lose no result.
   It never goes down, or past the files that have been saved.
 - A marker's bytes read back as the same number and fingerprints, and an unreadable marker is never
   taken for a missing one. Saving those bytes is only tested.
-- No query or merge takes results from a file if the marker has another fingerprint for its name. Files
-  that are intact and match the marker are never refused as replaced.
+- No query or merge takes results from a file if the marker has another fingerprint for its name.
+  A query never refuses intact files that match the marker as replaced.
 - An add keeps the marker's fingerprint for every file in the folder, and a merge for every file that it
   spares. Each records one for the file that it writes. It's only tested that this is the one which the
   file reads back with, and that files which had none get one.
@@ -272,6 +272,7 @@ queries themselves, as is the rule that `--trim` changes nothing else in an answ
 ## What's checked as it runs
 - The checksum of each index and block that's read, and the order of a block's names and streaks.
   CRC-32C finds accidents. It misses about one random change in four billion, and any deliberate one.
+- Each file's fingerprint, as a query or a merge opens it.
 - That entries come in the order of their names as they're sealed. If not, the command stops before
   the file appears.
 

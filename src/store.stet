@@ -261,6 +261,10 @@ pub fn open(folder: Path) -> Snapshot {
   }
 
   // It never answers from a file that the marker has another fingerprint for.
+  claim before open_files(_, _, seals) {
+    last marker.load(folder) returned marked and seals == marked.seals
+  }
+
   claim if succeeds {
     last marker.load(folder) returned marked
       and last open_files(folder, spans) returned _

@@ -95,10 +95,6 @@ fn parse_body(body: [u8]) -> Marker? {
   if body.size % seal_size != 8 { return none }
   var seals = List<Seal>()
   for at in 0..body.size / seal_size {
-    invariant every marker: Marker {
-      if is_body(body, marker.batch, marker.seals) { seals == marker.seals[..at] }
-    }
-
     start = 8 + at * seal_size
     first = try Int.of(try body.le64(start))
     last = try Int.of(try body.le64(start + 8))

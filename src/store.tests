@@ -279,9 +279,9 @@ test "whatever writers did, reported results are all there unless a file is repo
 }
 
 // A store that isn't refused has to have all of the results.
-fn refuses(reported: [Text]) -> Bool {
-  is_whole = has_tests(reported) catch Replaced(_) { return true }
-  expect is_whole
+fn refuses(expected: [Entry]) -> Bool {
+  snapshot = open("db") catch Replaced(_) { return true }
+  for one in expected { expect snapshot.find(one.test) == one.history }
   false
 }
 
@@ -299,7 +299,12 @@ test "whatever writers did before or after, a replaced file never hides reported
   backup = io.read(path)
   io.save(path, copies[source % copies.size])
 
-  is_refused = refuses(reported)
+  // No reported result depends on a file that a stopped writer left. To replace that is just to
+  // copy in a backup, whose results are read along with the others.
+  is_foreign = source % copies.size == names.size
+  expected =
+    reported.map(test => entry(test, if is_foreign and test == "first" { "M" } else { "F" }))
+  is_refused = refuses(expected)
   for write in later {
     {
       match write {
@@ -310,11 +315,21 @@ test "whatever writers did before or after, a replaced file never hides reported
       expect is_refused
     }
 
-    expect refuses(reported) == is_refused
+    expect refuses(expected) == is_refused
   }
 
-  if is_refused { io.save(path, backup) }
-  expect has_tests(reported)
+  if is_refused {
+    io.save(path, backup)
+    expect has_tests(reported)
+  }
+}
+
+test "a backup that takes the place of a killed add's file is read" {
+  add("db", [entry("first", "F")])
+  add("other", [entry("first", "P")])
+  seal_and_get_killed("000002-000002.streaks", [entry("unreported", "F")])
+  io.copy_file("other/000001-000001.streaks", "db/000002-000002.streaks")
+  expect open("db").scan().list() == [entry("first", "M")]
 }
 
 test "a merge that's stopped as it takes a lost file's name leaves nothing looking replaced" {

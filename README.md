@@ -43,7 +43,8 @@ is the store:
 The exit code is 1 for bad input or an unknown test or store, 2 for a bad command line, 3 for a
 damaged store or a failing disk, and 4 for an alarm from `triage`. Commands may run at the same time,
 and it's always safe to add the same results again. An input that's missing, forbidden or a folder gives
-1, and an I/O error in reading one gives 3. Either way, nothing is stored.
+1. An I/O error in reading one gives 3, and so does a standard input that's closed or only open for
+writing. Either way, nothing is stored.
 
 Number your builds without gaps. An unused number counts as an untested build, so it widens a
 failure's range and splits every test's streak. With only even numbers, 200 builds of 50,000 passing

@@ -13,6 +13,7 @@ import ./layout
 import ./names
 import ./report
 import ./sealed
+import ./snapshot { Scan, Snapshot }
 import ./store
 import ./triage { Question, Window }
 import ./trim
@@ -197,7 +198,7 @@ fn print_ranking(folder: Path, options: Flips) {
 fn print_triage(folder: Path, options: Triage) -> u8 {
   // A store that couldn't be read to its end never looks like a clean build.
   claim before print_text(_) {
-    store.open(folder) returned _ and store.Scan.next never failed and store.Scan.has never failed
+    store.open(folder) returned _ and Scan.next never failed and Scan.has never failed
   }
 
   claim if succeeds {
@@ -222,7 +223,7 @@ fn as_typed(argument: Str) -> Text? { system.raw_name_bytes(argument).into_text(
 // No name begins with a prefix that isn't UTF-8, so it does what an empty one does.
 fn prefix_of(option: cli.AnyText?) -> Text { as_typed(option?.text() else "") else "" }
 
-fn entry_named(snapshot: store.Snapshot, argument: Str, prefix: Str) -> Entry {
+fn entry_named(snapshot: Snapshot, argument: Str, prefix: Str) -> Entry {
   if as_typed(argument) is some(spelling) {
     test = trim.restored(names.meant_by(spelling), prefix, name => snapshot.find(name) is not none)
     if snapshot.find(test) is some(history) { return Entry { test, history } }
@@ -231,7 +232,7 @@ fn entry_named(snapshot: store.Snapshot, argument: Str, prefix: Str) -> Entry {
   fail Refused { message: "no test is named \"{argument}\"" }
 }
 
-fn short_name(test: Str, prefix: Str, edit scan: store.Scan) -> Str {
+fn short_name(test: Str, prefix: Str, edit scan: Scan) -> Str {
   trim.shortened(test, prefix, name => scan.has(name))
 }
 

@@ -4,7 +4,7 @@ import ./flips { Ranked }
 import ./history { History }
 import ./names
 import ./outcome { Outcome }
-import ./store { Summary }
+import ./snapshot { Summary }
 import ./triage { Group, Triage }
 
 // A line for each streak, from the test's first result to its last.

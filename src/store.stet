@@ -2,15 +2,13 @@
 // a test's history is the merge of them all.
 //
 // Writers take turns by a lock on the folder. A reader holds it just while it opens the files.
-part store_contents
-
 import file_changes
 import io
-import ./history { Build, Entry, History, merge }
+import ./history { Entry }
 import ./layout { Layout, MergePlan, Span }
 import ./marker { Seal }
-import ./outcome { Outcome, combine }
 import ./sealed { Contents }
+import ./snapshot { Snapshot, are_at_start }
 
 pub type NoResults {}
 
@@ -129,7 +127,7 @@ pub fn compact(folder: Path, extent: Extent) {
 
   var batch = layout.newest_batch(found.live), seals = seals_for(folder, found.files(), marked)
   if found.plan_merge(count) is some(plan) {
-    var entries = open_files(folder, plan.sources, seals).scan()
+    var entries = Snapshot.new(open_files(folder, plan.sources, seals)).scan()
 
     // If the marker still had a lost file of the same name, a kill could leave the new one looking
     // replaced.
@@ -144,7 +142,7 @@ pub fn compact(folder: Path, extent: Extent) {
     seals.retain(seal => not plan.sources.has(seal.span))
   } else if extent == :everything {
     // There's nothing to merge, but success still has to mean that the store is sound.
-    _ = open_files(folder, found.files(), seals).check()
+    _ = Snapshot.new(open_files(folder, found.files(), seals)).check()
   }
 
   _ = file_changes.remove_temps(folder)
@@ -242,10 +240,6 @@ spec fn reaches_marker(folder: Path, found: Layout) -> Bool {
 
 fn path_of(folder: Path, span: Span) -> Path { "{folder}/{span.file_name()}" }
 
-// The store as it was at one moment. The last `covered_count` readers are those of covered files.
-pub type Snapshot { readers: List<sealed.Reader>, covered_count: Size = 0 }
-  claim @covered_count <= @readers.size
-
 pub fn open(folder: Path) -> Snapshot {
   claim before read_layout(_) { io.lock(lock_path(folder)) returned _ }
 
@@ -274,16 +268,16 @@ pub fn open(folder: Path) -> Snapshot {
   _lock = lock_existing(folder, shared: true)
   (found, marked) = read_layout(folder)
   if found.live.is_empty() { fail NoResults {} }
-  Snapshot { ..open_files(folder, found.files(), marked), covered_count: found.covered.size }
+  Snapshot.new(open_files(folder, found.files(), marked), covered_count: found.covered.size)
 }
 
-fn open_files(folder: Path, spans: [Span], seals: [Seal]) -> Snapshot {
+fn open_files(folder: Path, spans: [Span], seals: [Seal]) -> List<sealed.Reader> {
   claim never uses files except [files.read]
-  claim if succeeds { are_named(result.readers, folder, spans) }
-  claim if succeeds { match_seals(result.readers, spans, seals) }
+  claim if succeeds { are_named(result, folder, spans) }
+  claim if succeeds { match_seals(result, spans, seals) }
   claim every files: List<Contents> {
     if are_saved(files, folder, spans) and are_expected(files, spans, seals) {
-      fails io.Error or (succeeds and are_at_start(result.readers, files))
+      fails io.Error or (succeeds and are_at_start(result, files))
     }
   }
 
@@ -302,199 +296,34 @@ fn open_files(folder: Path, spans: [Span], seals: [Seal]) -> Snapshot {
     readers.push(reader)
   }
 
-  Snapshot { readers }
+  readers
 }
 
-// Returns none if no result was ever added for the test.
-pub fn Snapshot.find(self, test: Str) -> History? {
-  claim never uses files except [files.read]
-  claim every files: List<Contents> {
-    if are_for(@readers, files) and are_intact(@readers, files) {
-      fails io.Error or (succeeds and is_whole_history(result, files, test))
-    }
-  }
-
-  var found: History? = none
-  for at, reader in @readers {
-    invariant every files: List<Contents> {
-      if are_for(@readers, files) and are_intact(@readers, files) {
-        is_whole_history(found, files[..at], test)
-      }
-    }
-
-    include(edit found, reader.find(test) else continue)
-  }
-
-  found
+// The disk gives back just what was written under each name.
+spec fn are_saved(files: [Contents], folder: Path, spans: [Span]) -> Bool {
+  files.size == spans.size
+    and every at, span in spans { sealed.holds(path_of(folder, span).display(), files[at]) }
 }
 
-fn include(edit merged: History?, take part: History) {
-  claim merged is not none
-  claim every build: Build {
-    outcome_in(merged, build) == combine(outcome_in(old merged, build), (old part).at(build))
-  }
-
-  merged = if merged is some(so_far) { merge(so_far, part) } else { part }
-}
-
-// Gives each test's whole history, in the order of their names. `heads` has the entry that each
-// reader is at.
-pub type Scan { readers: List<sealed.Reader>, heads: List<Entry?> }
-  claim @heads.size == @readers.size
-
-pub fn Snapshot.scan(take self) -> Scan {
-  claim never uses files except [files.read]
-  claim if succeeds { have_same_names(result.readers, old @readers) }
-  claim every files: List<Contents> {
-    if are_at_start(old @readers, files) and are_intact(old @readers, files) {
-      fails io.Error or (succeeds and result.is_after(files, ""))
+// Each file is the one that the seals have for its name, if they have any.
+spec fn are_expected(files: [Contents], spans: [Span], seals: [Seal]) -> Bool {
+  files.size == spans.size and every at, span in spans {
+    every seal in seals {
+      if seal.span == span { seal.fingerprint == files[at].fingerprint() }
     }
-  }
-
-  var readers = take @readers, heads = List<Entry?>()
-  for at in 0..readers.size {
-    invariant heads.size == at and have_same_names(readers, old @readers)
-    invariant every files: List<Contents> {
-      if are_at_start(old @readers, files) and are_intact(old @readers, files) {
-        every i in 0..files.size {
-          if i < at {
-            is_head_after(heads[i], readers[i], files[i], "")
-          } else {
-            readers[i].is_at(files[i], 0)
-          }
-        }
-      }
-    }
-
-    heads.push(readers[at].next())
-  }
-
-  Scan { readers, heads }
-}
-
-pub Scan is Iterator {
-  fn next(edit self) -> Entry? fails io.Error | sealed.Damaged {
-    claim never uses files except [files.read]
-    claim have_same_names(@readers, old @readers)
-    claim every files: List<Contents> {
-      every done: Text {
-        if (old self).is_after(files, done) and are_intact(old @readers, files) {
-          fails io.Error
-            or (succeeds
-              and is_next_entry(result, files, done)
-              and @is_after(files, if result is some(entry) { entry.test } else { done }))
-        }
-      }
-    }
-
-    test: Text = try @first_test()
-    prove every files: List<Contents> {
-      every done: Text {
-        if @is_after(files, done) {
-          done < test
-            and @is_from(files, test)
-            and none_between(files, done, test)
-            and any file in files { file.history_of(test) is not none }
-        }
-      }
-    }
-
-    var merged: History? = none
-    for at in 0..@heads.size {
-      invariant @heads.size == @readers.size and have_same_names(@readers, old @readers)
-      invariant every files: List<Contents> {
-        if (old self).is_from(files, test) and are_intact(old @readers, files) {
-          is_whole_history(merged, files[..at], test)
-            and (every i in 0..at { is_head_after(@heads[i], @readers[i], files[i], test) })
-            and every i in at..files.size { is_head_from(@heads[i], @readers[i], files[i], test) }
-        }
-      }
-
-      include(edit merged, take_test(edit @heads[at], edit @readers[at], test) else continue)
-    }
-
-    Entry { test, history: merged else panic("the name came from one of the heads") }
   }
 }
 
-// Whether any result was added for the test, wherever the scan has got to.
-pub fn Scan.has(edit self, test: Str) -> Bool {
-  claim never uses files except [files.read]
-  claim have_same_names(@readers, old @readers)
-  claim every files: List<Contents> {
-    every done: Text {
-      if (old self).is_after(files, done) and are_intact(old @readers, files) {
-        fails io.Error
-          or (succeeds
-            and @is_after(files, done)
-            and result == any file in files { file.history_of(test) is not none })
-      }
+// The same, for files that are open.
+spec fn match_seals(readers: [sealed.Reader], spans: [Span], seals: [Seal]) -> Bool {
+  readers.size == spans.size and every at, span in spans {
+    every seal in seals {
+      if seal.span == span { seal.fingerprint == readers[at].fingerprint }
     }
   }
-
-  for at in 0..@readers.size {
-    invariant have_same_names(@readers, old @readers)
-    invariant every files: List<Contents> {
-      every done: Text {
-        if (old self).is_after(files, done) and are_intact(old @readers, files) {
-          @is_after(files, done) and every file in files[..at] { file.history_of(test) is none }
-        }
-      }
-    }
-
-    if @readers[at].has(test) { return true }
-  }
-
-  false
 }
 
-// Moves a reader past `test`, and returns its history if the file has one.
-inline fn take_test(edit head: Entry?, edit reader: sealed.Reader, test: Str) -> History? {
-  claim reader.name() == (old reader).name()
-  claim every file: Contents {
-    if is_head_from(old head, old reader, file, test) and sealed.holds(reader.name(), file) {
-      fails io.Error
-        or (succeeds
-          and result == file.history_of(test)
-          and is_head_after(head, reader, file, test))
-    }
-  }
-
-  if head?.test != test { return none }
-  (try replace(edit head, reader.next())).history
-}
-
-fn Scan.first_test(self) -> Str? {
-  claim if result is some(test) {
-    any head in @heads { head?.test == test }
-  }
-
-  claim every head in @heads {
-    if head is some(entry) { result is some(test) and test <= entry.test }
-  }
-
-  var first: Str? = none
-  for head in @heads {
-    entry = head else continue
-    if first is not some(test) or entry.test < test { first = entry.test }
-  }
-
-  first
-}
-
-pub data Summary { files: Int, bytes: Int, tests: Int = 0, streaks: Int = 0 }
-
-// Reads every byte of every file, so it finds any damage. The files that are covered don't add to
-// the store's size, since the next add or merge takes them in.
-pub fn Snapshot.check(take self) -> Summary {
-  live = @readers[..@readers.size - @covered_count]
-  bytes = Int.of(live.sum(reader => i128(reader.size()))) else panic("no store has 2^63 bytes")
-  var summary = Summary { files: live.size, bytes }
-  for entry in @scan() {
-    summary.tests += 1
-    summary.streaks = summary.streaks.checked_add(entry.history.streaks.size)
-      else panic("no store has 2^63 streaks")
-  }
-
-  summary
+spec fn are_named(readers: [sealed.Reader], folder: Path, spans: [Span]) -> Bool {
+  readers.size == spans.size
+    and every at, span in spans { readers[at].name() == path_of(folder, span).display() }
 }

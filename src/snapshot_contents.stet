@@ -1,5 +1,5 @@
 // What a store's files hold between them. Only claims and proofs use this.
-part of store
+part of snapshot
 
 // What all the files say about a test on one build.
 spec fn outcome_across(files: [Contents], test: Str, build: Int) -> Outcome {
@@ -107,7 +107,7 @@ spec fn are_for(readers: [sealed.Reader], files: [Contents]) -> Bool {
   readers.size == files.size and every at, reader in readers { reader.is_for(files[at]) }
 }
 
-spec fn are_at_start(readers: [sealed.Reader], files: [Contents]) -> Bool {
+pub spec fn are_at_start(readers: [sealed.Reader], files: [Contents]) -> Bool {
   readers.size == files.size and every at, reader in readers { reader.is_at(files[at], 0) }
 }
 
@@ -115,35 +115,6 @@ spec fn are_at_start(readers: [sealed.Reader], files: [Contents]) -> Bool {
 spec fn are_intact(readers: [sealed.Reader], files: [Contents]) -> Bool {
   readers.size == files.size
     and every at, reader in readers { sealed.holds(reader.name(), files[at]) }
-}
-
-// The same, for files that haven't been opened yet.
-spec fn are_saved(files: [Contents], folder: Path, spans: [Span]) -> Bool {
-  files.size == spans.size
-    and every at, span in spans { sealed.holds(path_of(folder, span).display(), files[at]) }
-}
-
-// Each file is the one that the seals have for its name, if they have any.
-spec fn are_expected(files: [Contents], spans: [Span], seals: [Seal]) -> Bool {
-  files.size == spans.size and every at, span in spans {
-    every seal in seals {
-      if seal.span == span { seal.fingerprint == files[at].fingerprint() }
-    }
-  }
-}
-
-// The same, for files that are open.
-spec fn match_seals(readers: [sealed.Reader], spans: [Span], seals: [Seal]) -> Bool {
-  readers.size == spans.size and every at, span in spans {
-    every seal in seals {
-      if seal.span == span { seal.fingerprint == readers[at].fingerprint }
-    }
-  }
-}
-
-spec fn are_named(readers: [sealed.Reader], folder: Path, spans: [Span]) -> Bool {
-  readers.size == spans.size
-    and every at, span in spans { readers[at].name() == path_of(folder, span).display() }
 }
 
 spec fn have_same_names(a: [sealed.Reader], b: [sealed.Reader]) -> Bool {

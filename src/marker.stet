@@ -20,6 +20,15 @@ pub data Seal { span: Span, fingerprint: Fingerprint }
 
 pub data Marker { batch: Int = 0, seals: List<Seal> = [] } where batch >= 0
 
+// The marker for when a new file has been saved, which has the newest batch.
+pub fn Marker.with_newest(self, span: Span, fingerprint: Fingerprint) -> Marker {
+  Marker { batch: span.last, seals: @seals + [Seal { span, fingerprint }] }
+}
+
+pub fn Marker.without(self, removed: [Span]) -> Marker {
+  Marker { batch: @batch, seals: @seals.filter(seal => not removed.has(seal.span)) }
+}
+
 fn path_in(folder: Path) -> Path { "{folder}/{file_name}" }
 
 // Returns an empty marker if there's none, as in a new store or one from before there were markers.
@@ -36,25 +45,27 @@ pub fn load(folder: Path) -> Marker {
   decode(bytes) else fail Damaged { file: path.display() }
 }
 
-// `seals` take the place of the old ones. The caller holds the store's lock, and has made the
-// batch's file durable.
-pub fn raise(folder: Path, batch: Int, seals: [Seal]) {
+// The wanted seals take the place of the old ones. The caller holds the store's lock, and has made
+// the batch's file durable.
+pub fn raise(folder: Path, wanted: Marker) {
   claim never uses files except [files.read, save]
   claim before save(_, bytes) {
     last load(folder) returned marked
       and decode(bytes) is some(saved)
-      and saved.batch == max(marked.batch, batch)
-      and saved.seals == seals
+      and saved.batch == max(marked.batch, wanted.batch)
+      and saved.seals == wanted.seals
       and saved != marked
   }
 
   claim if succeeds {
-    (last load(folder) returned marked and batch <= marked.batch and seals == marked.seals)
+    (last load(folder) returned marked
+        and wanted.batch <= marked.batch
+        and wanted.seals == marked.seals)
       or save(folder, _) returned _
   }
 
   marked = load(folder)
-  raised = Marker { batch: max(marked.batch, batch), seals }
+  raised = Marker { ..wanted, batch: max(marked.batch, wanted.batch) }
   if raised != marked { save(folder, encode(raised)) }
 }
 

@@ -11,14 +11,14 @@ const samples: List<Seal> = [
 fn mark_new_store(batch: Int, seals: [Seal] = []) {
   io.make_folders("db")
   expect load("db") == Marker {}
-  raise("db", batch, seals)
+  raise("db", Marker { batch, seals })
 }
 
 test "a marker's bytes are those of the format" {
   mark_new_store(258)
   expect Fs.files["db/newest-batch"] == [2, 1, 0, 0, 0, 0, 0, 0, 0x0c, 0x64, 0x53, 0x76]
 
-  raise("db", 258, samples[..1])
+  raise("db", Marker { batch: 258, seals: samples[..1] })
   numbers = concat([
     [2, 1, 0, 0, 0, 0, 0, 0],
     [1, 0, 0, 0, 0, 0, 0, 0],
@@ -31,14 +31,14 @@ test "a marker's bytes are those of the format" {
 test "a marker only goes up" {
   mark_new_store(5)
   batch = each(4, 5, 6, Int.max_value())
-  raise("db", batch, samples)
+  raise("db", Marker { batch, seals: samples })
   expect load("db") == Marker { batch: max(batch, 5), seals: samples }
 }
 
 test "a marker that this user may not write is replaced all the same" {
   mark_new_store(1)
   file_details.chmod("db/newest-batch", 0o444)
-  raise("db", 2, [])
+  raise("db", Marker { batch: 2 })
   expect load("db").batch == 2
 }
 

@@ -6,7 +6,7 @@ import file_changes
 import io
 import ./history { Entry }
 import ./layout { Layout, MergePlan, Span }
-import ./marker { Seal }
+import ./marker { Marker, Seal }
 import ./sealed { Contents }
 import ./snapshot { Snapshot, are_at_start }
 
@@ -37,13 +37,13 @@ pub fn add(folder: Path, take entries: List<Entry>) {
   }
 
   // The batch is marked before it counts as added, but not before it's been saved.
-  claim before marker.raise(_, marked, _) { has_sealed(folder, marked) }
+  claim before marker.raise(_, wanted) { has_sealed(folder, wanted.batch) }
   claim if succeeds { has_marked_new_file(folder) }
 
   // It can't make a replaced file pass for sound.
-  claim before marker.raise(_, _, seals) {
+  claim before marker.raise(_, wanted) {
     last read_layout(folder) returned (found, marked) and every seal in marked {
-      if found.has(seal.span) { seals.has(seal) }
+      if found.has(seal.span) { wanted.seals.has(seal) }
     }
   }
 
@@ -51,12 +51,11 @@ pub fn add(folder: Path, take entries: List<Entry>) {
   _lock = io.lock(lock_path(folder))
   (found, marked) = settled_layout(folder)
   batch = layout.next_batch(found.live)
-  var seals = seals_for(folder, found.files(), marked)
+  current = marker_for(folder, found, marked)
   span = Span { first: batch, last: batch }
   entries.reverse()
   fingerprint = sealed.write(path_of(folder, span), next: () => entries.pop())
-  seals.push(Seal { span, fingerprint })
-  marker.raise(folder, batch, seals)
+  marker.raise(folder, current.with_newest(span, fingerprint))
 }
 
 pub type Extent = if_due | everything
@@ -93,10 +92,10 @@ pub fn compact(folder: Path, extent: Extent) {
   }
 
   // The marker is never ahead of the files, nor behind one that has become the only copy.
-  claim before marker.raise(_, marked, _) {
-    has_sealed(folder, marked)
+  claim before marker.raise(_, wanted) {
+    has_sealed(folder, wanted.batch)
       or (last read_layout(folder) returned (found, _)
-        and marked == layout.newest_batch(found.live))
+        and wanted.batch == layout.newest_batch(found.live))
   }
 
   claim before io.remove(_, _) { has_marked_new_file(folder) }
@@ -109,9 +108,9 @@ pub fn compact(folder: Path, extent: Extent) {
     }
   }
 
-  claim before marker.raise(_, _, seals) {
+  claim before marker.raise(_, wanted) {
     last read_layout(folder) returned (found, marked) and every seal in marked {
-      if found.has(seal.span) and not seals.has(seal) {
+      if found.has(seal.span) and not wanted.seals.has(seal) {
         last open_files(folder, spans) returned _ and spans.has(seal.span)
       }
     }
@@ -120,45 +119,71 @@ pub fn compact(folder: Path, extent: Extent) {
   _lock = lock_existing(folder, shared: false)
   (found, marked) = settled_layout(folder)
   if found.live.is_empty() { fail NoResults {} }
-  count = match extent {
-    :if_due => layout.count_to_merge(found.live.map(span => size_of(folder, span)))
-    :everything => found.live.size
+  count = count_to_merge(folder, found.live, extent)
+  current = marker_for(folder, found, marked)
+  if extent == :everything { check_lone_file(folder, found.files(), current) }
+  remaining = match found.plan_merge(count) {
+    some(plan) => merge_files(folder, plan, current)
+    none => current
   }
 
-  var batch = layout.newest_batch(found.live), seals = seals_for(folder, found.files(), marked)
-  if found.plan_merge(count) is some(plan) {
-    var entries = Snapshot.new(open_files(folder, plan.sources, seals)).scan()
-
-    // If the marker still had a lost file of the same name, a kill could leave the new one looking
-    // replaced.
-    marker.raise(folder, batch, seals)
-    fingerprint = sealed.write(path_of(folder, plan.target), next: () => entries.next())
-    batch = plan.target.last
-    seals.push(Seal { span: plan.target, fingerprint })
-
-    // The sources stay in the marker until their removal has been synced.
-    marker.raise(folder, batch, seals)
-    for span in plan.sources { io.remove(path_of(folder, span), durable: false) }
-    seals.retain(seal => not plan.sources.has(seal.span))
-  } else if extent == :everything {
-    // There's nothing to merge, but success still has to mean that the store is sound.
-    _ = Snapshot.new(open_files(folder, found.files(), seals)).check()
-  }
-
-  _ = file_changes.remove_temps(folder)
-  io.sync(folder)
-  marker.raise(folder, batch, seals)
+  clear_up(folder, remaining)
 }
 
-// A file that's marked keeps its seal, whatever is under its name now. Any other is taken as it is,
-// unless it's too damaged to have a fingerprint.
-fn seals_for(folder: Path, files: [Span], marked: [Seal]) -> List<Seal> {
+// How many of the newest live files to merge.
+fn count_to_merge(folder: Path, live: [Span], extent: Extent) -> Size {
+  match extent {
+    :if_due => layout.count_to_merge(live.map(span => size_of(folder, span)))
+    :everything => live.size
+  }
+}
+
+// A store's only file is never merged, but success still has to mean that the store is sound.
+fn check_lone_file(folder: Path, files: [Span], current: Marker) {
+  if files.size == 1 {
+    _ = Snapshot.new(open_files(folder, files, current.seals)).check()
+  }
+}
+
+// Replaces the plan's sources with its target. Each step is durable before the next begins.
+// Returns the marker to save once the last step is durable too.
+fn merge_files(folder: Path, plan: MergePlan, current: Marker) -> Marker {
+  var entries = Snapshot.new(open_files(folder, plan.sources, current.seals)).scan()
+
+  // 1. Forget any lost file that had the target's name, or the target would look replaced.
+  marker.raise(folder, current)
+
+  // 2. Save the target beside its sources.
+  fingerprint = sealed.write(path_of(folder, plan.target), next: () => entries.next())
+
+  // 3. Mark the target before it's the only copy, so that its loss would be noticed.
+  with_target = current.with_newest(plan.target, fingerprint)
+  marker.raise(folder, with_target)
+
+  // 4. Remove the sources. They stay marked for now, since a power cut could bring them back.
+  for span in plan.sources { io.remove(path_of(folder, span), durable: false) }
+  with_target.without(plan.sources)
+}
+
+// Removes what killed writers left half written. Once every removal is durable, the marker can
+// forget the files that have gone.
+fn clear_up(folder: Path, remaining: Marker) {
+  _ = file_changes.remove_temps(folder)
+  io.sync(folder)
+  marker.raise(folder, remaining)
+}
+
+// The marker for just the files that were found. One that's marked keeps its seal, whatever is
+// under its name now. Any other is taken as it is, unless it's too damaged to have a fingerprint.
+fn marker_for(folder: Path, found: Layout, marked: [Seal]) -> Marker {
+  claim if succeeds { result.batch == layout.newest_batch(found.live) }
   claim if succeeds {
     every seal in marked {
-      if files.has(seal.span) { result.has(seal) }
+      if found.has(seal.span) { result.seals.has(seal) }
     }
   }
 
+  files = found.files()
   var seals = marked.filter(seal => files.has(seal.span))
   for span in files {
     if marked.any(seal => seal.span == span) { continue }
@@ -166,7 +191,7 @@ fn seals_for(folder: Path, files: [Span], marked: [Seal]) -> List<Seal> {
     seals.push(Seal { span, fingerprint: reader.fingerprint })
   }
 
-  seals
+  Marker { batch: layout.newest_batch(found.live), seals }
 }
 
 fn size_of(folder: Path, span: Span) -> Size { io.open(path_of(folder, span)).size() }
@@ -199,10 +224,10 @@ spec fn has_sealed(folder: Path, batch: Int) -> Bool {
 }
 
 spec fn has_marked_new_file(folder: Path) -> Bool {
-  last marker.raise(folder, marked, seals) returned _
-    and has_sealed(folder, marked)
+  last marker.raise(folder, wanted) returned _
+    and has_sealed(folder, wanted.batch)
     and last sealed.write(path, _, _) returned fingerprint
-    and any seal in seals {
+    and any seal in wanted.seals {
       path == path_of(folder, seal.span) and seal.fingerprint == fingerprint
     }
 }

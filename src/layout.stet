@@ -62,9 +62,11 @@ pub spec fn is_unbroken(files: [Span]) -> Bool {
   }
 }
 
-// `marked` is a batch that the store is known to have had, or 0.
-pub fn arrange(files: [Span], marked: Int) -> Layout {
-  claim if succeeds { result.is_whole() and marked <= newest_batch(result.live) }
+// `marked_batch` is a batch that the store is known to have had, or 0.
+pub fn arrange(files: [Span], marked_batch: Int) -> Layout {
+  claim if succeeds {
+    result.is_whole() and marked_batch <= newest_batch(result.live)
+  }
 
   // No file is left out, or made up.
   claim if succeeds {
@@ -78,7 +80,7 @@ pub fn arrange(files: [Span], marked: Int) -> Layout {
   // It only refuses a store in which a batch is really missing.
   claim if fails MissingBatches(gap) {
     (every file in files { file.last < gap.span.first or gap.span.last < file.first })
-      and (gap.span.last == marked or any file in files { gap.span.last + 1 == file.first })
+      and (gap.span.last == marked_batch or any file in files { gap.span.last + 1 == file.first })
   }
 
   in_order = files.sorted_by(file => (file.first, -file.last))
@@ -95,8 +97,8 @@ pub fn arrange(files: [Span], marked: Int) -> Layout {
     if file.last > newest { live.push(file) }
   }
 
-  if newest_batch(live) < marked {
-    fail MissingBatches { span: Span { first: newest_batch(live) + 1, last: marked } }
+  if newest_batch(live) < marked_batch {
+    fail MissingBatches { span: Span { first: newest_batch(live) + 1, last: marked_batch } }
   }
 
   Layout { covered: files.filter(file => not live.has(file)), live }

@@ -11,7 +11,7 @@ test "other names aren't the store's" {
 }
 
 test "the files that a merged one covers are set apart" {
-  expect arrange([span(1, 2), span(3, 3), span(3, 5), span(4, 5), span(6, 6)], marked: 6)
+  expect arrange([span(1, 2), span(3, 3), span(3, 5), span(4, 5), span(6, 6)], marked_batch: 6)
     == Layout { live: [span(1, 2), span(3, 5), span(6, 6)], covered: [span(3, 3), span(4, 5)] }
 }
 
@@ -23,9 +23,12 @@ test "a gap is reported" {
 }
 
 test "the files may go past the marker, but can't stop short of it" {
-  expect arrange([span(1, 2)], marked: each(0..=2)) succeeds
-  expect arrange([span(1, 2)], marked: 4) fails MissingBatches { span: Span { first: 3, last: 4 } }
-  expect arrange([], marked: 1) fails MissingBatches { span: Span { first: 1, last: 1 } }
+  expect arrange([span(1, 2)], marked_batch: each(0..=2)) succeeds
+  expect arrange([span(1, 2)], marked_batch: 4) fails MissingBatches {
+    span: Span { first: 3, last: 4 },
+  }
+
+  expect arrange([], marked_batch: 1) fails MissingBatches { span: Span { first: 1, last: 1 } }
 }
 
 test "a merge spares the old files that outweigh the newer ones" {

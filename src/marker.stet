@@ -1,10 +1,10 @@
 // The file that records a store's newest batch, since no gap shows that the newest files are lost.
 // It also has the sealed files' fingerprints, since nothing in a file ties it to its name.
 //
-//     file = the batch's number, seal..., the CRC-32C of all that in 4 bytes
-//     seal = a sealed file's first batch, its last batch, its fingerprint
+//     file   = the batch's number, record..., the CRC-32C of all that in 4 bytes
+//     record = a sealed file's first batch, its last batch, its fingerprint
 //
-// The other numbers take 8 bytes, and all are little-endian. Earlier versions wrote no seals. The
+// The other numbers take 8 bytes, and all are little-endian. Earlier versions wrote no records. The
 // marker may be behind the sealed files, but never ahead of them.
 import crc
 import file_changes { SaveOptions }
@@ -13,20 +13,23 @@ import ./layout { Span }
 import ./sealed { Damaged, Fingerprint }
 
 const file_name = "newest-batch"
-const seal_size = 3 * 8
+const record_size = 3 * 8
 
 // Which file belongs under a name.
-pub data Seal { span: Span, fingerprint: Fingerprint }
+pub data FileFingerprint { span: Span, fingerprint: Fingerprint }
 
-pub data Marker { batch: Int = 0, seals: List<Seal> = [] } where batch >= 0
+pub data Marker { batch: Int = 0, fingerprints: List<FileFingerprint> = [] } where batch >= 0
 
 // The marker for when a new file has been saved, which has the newest batch.
 pub fn Marker.with_newest(self, span: Span, fingerprint: Fingerprint) -> Marker {
-  Marker { batch: span.last, seals: @seals + [Seal { span, fingerprint }] }
+  Marker { batch: span.last, fingerprints: @fingerprints + [FileFingerprint { span, fingerprint }] }
 }
 
 pub fn Marker.without(self, removed: [Span]) -> Marker {
-  Marker { batch: @batch, seals: @seals.filter(seal => not removed.has(seal.span)) }
+  Marker {
+    batch: @batch,
+    fingerprints: @fingerprints.filter(recorded => not removed.has(recorded.span)),
+  }
 }
 
 fn path_in(folder: Path) -> Path { "{folder}/{file_name}" }
@@ -45,28 +48,28 @@ pub fn load(folder: Path) -> Marker {
   decode(bytes) else fail Damaged { file: path.display() }
 }
 
-// The wanted seals take the place of the old ones. The caller holds the store's lock, and has made
-// the batch's file durable.
-pub fn raise(folder: Path, wanted: Marker) {
+// The fingerprints are replaced by the wanted ones, but the batch never goes down. The caller holds
+// the store's lock, and has made the batch's file durable.
+pub fn update(folder: Path, wanted: Marker) {
   claim never uses files except [files.read, save]
   claim before save(_, bytes) {
-    last load(folder) returned marked
+    last load(folder) returned loaded
       and decode(bytes) is some(saved)
-      and saved.batch == max(marked.batch, wanted.batch)
-      and saved.seals == wanted.seals
-      and saved != marked
+      and saved.batch == max(loaded.batch, wanted.batch)
+      and saved.fingerprints == wanted.fingerprints
+      and saved != loaded
   }
 
   claim if succeeds {
-    (last load(folder) returned marked
-        and wanted.batch <= marked.batch
-        and wanted.seals == marked.seals)
+    (last load(folder) returned loaded
+        and wanted.batch <= loaded.batch
+        and wanted.fingerprints == loaded.fingerprints)
       or save(folder, _) returned _
   }
 
-  marked = load(folder)
-  raised = Marker { ..wanted, batch: max(marked.batch, wanted.batch) }
-  if raised != marked { save(folder, encode(raised)) }
+  loaded = load(folder)
+  updated = Marker { ..wanted, batch: max(loaded.batch, wanted.batch) }
+  if updated != loaded { save(folder, encode(updated)) }
 }
 
 // `io.save` would refuse to replace another user's marker, and anyone who may write in the folder
@@ -82,12 +85,12 @@ fn encode(marker: Marker) -> List<u8> {
 
   var body = List<u8>()
   body.put_le64(u64(marker.batch))
-  for at, seal in marker.seals {
-    invariant is_body(body, marker.batch, marker.seals[..at])
+  for at, recorded in marker.fingerprints {
+    invariant is_body(body, marker.batch, marker.fingerprints[..at])
 
-    body.put_le64(u64(seal.span.first))
-    body.put_le64(u64(seal.span.last))
-    body.put_le64(seal.fingerprint)
+    body.put_le64(u64(recorded.span.first))
+    body.put_le64(u64(recorded.span.last))
+    body.put_le64(recorded.fingerprint)
   }
 
   concat([body, crc.crc32c(0, body).le_bytes()])
@@ -100,31 +103,34 @@ fn decode(bytes: [u8]) -> Marker? {
 
 fn parse_body(body: [u8]) -> Marker? {
   claim every marker: Marker {
-    if is_body(body, marker.batch, marker.seals) { result == marker }
+    if is_body(body, marker.batch, marker.fingerprints) { result == marker }
   }
 
-  if body.size % seal_size != 8 { return none }
-  var seals = List<Seal>()
-  for at in 0..body.size / seal_size {
-    start = 8 + at * seal_size
+  if body.size % record_size != 8 { return none }
+  var fingerprints = List<FileFingerprint>()
+  for at in 0..body.size / record_size {
+    start = 8 + at * record_size
     first = try Int.of(try body.le64(start))
     last = try Int.of(try body.le64(start + 8))
     if not (1 <= first <= last) { return none }
-    seals.push(Seal { span: Span { first, last }, fingerprint: try body.le64(start + 16) })
+    fingerprints.push(FileFingerprint {
+      span: Span { first, last },
+      fingerprint: try body.le64(start + 16),
+    })
   }
 
-  Marker { batch: try Int.of(try body.le64(0)), seals }
+  Marker { batch: try Int.of(try body.le64(0)), fingerprints }
 }
 
 // The bytes before the checksum.
-spec fn is_body(body: [u8], batch: Int, seals: [Seal]) -> Bool {
-  body.size == 8 + seals.size * seal_size
+spec fn is_body(body: [u8], batch: Int, fingerprints: [FileFingerprint]) -> Bool {
+  body.size == 8 + fingerprints.size * record_size
     and body.load_le64(0) == batch
-    and every at, seal in seals {
-      start = 8 + at * seal_size
-      body.load_le64(start) == seal.span.first
-        and body.load_le64(start + 8) == seal.span.last
-        and body.load_le64(start + 16) == seal.fingerprint
+    and every at, recorded in fingerprints {
+      start = 8 + at * record_size
+      body.load_le64(start) == recorded.span.first
+        and body.load_le64(start + 8) == recorded.span.last
+        and body.load_le64(start + 16) == recorded.fingerprint
     }
 }
 

@@ -3,22 +3,22 @@ import system { FakeDisk }
 
 with Fs, Disk, FileInfo, FileControl = FakeDisk.new()
 
-const samples: List<Seal> = [
-  Seal { span: Span { first: 1, last: 2 }, fingerprint: 0x0807_0605_0403_0201 },
-  Seal { span: Span { first: 3, last: 3 }, fingerprint: 0 },
+const samples: List<FileFingerprint> = [
+  FileFingerprint { span: Span { first: 1, last: 2 }, fingerprint: 0x0807_0605_0403_0201 },
+  FileFingerprint { span: Span { first: 3, last: 3 }, fingerprint: 0 },
 ]
 
-fn mark_new_store(batch: Int, seals: [Seal] = []) {
+fn mark_new_store(batch: Int, fingerprints: [FileFingerprint] = []) {
   io.make_folders("db")
   expect load("db") == Marker {}
-  raise("db", Marker { batch, seals })
+  update("db", Marker { batch, fingerprints })
 }
 
 test "a marker's bytes are those of the format" {
   mark_new_store(258)
   expect Fs.files["db/newest-batch"] == [2, 1, 0, 0, 0, 0, 0, 0, 0x0c, 0x64, 0x53, 0x76]
 
-  raise("db", Marker { batch: 258, seals: samples[..1] })
+  update("db", Marker { batch: 258, fingerprints: samples[..1] })
   numbers = concat([
     [2, 1, 0, 0, 0, 0, 0, 0],
     [1, 0, 0, 0, 0, 0, 0, 0],
@@ -31,14 +31,14 @@ test "a marker's bytes are those of the format" {
 test "a marker only goes up" {
   mark_new_store(5)
   batch = each(4, 5, 6, Int.max_value())
-  raise("db", Marker { batch, seals: samples })
-  expect load("db") == Marker { batch: max(batch, 5), seals: samples }
+  update("db", Marker { batch, fingerprints: samples })
+  expect load("db") == Marker { batch: max(batch, 5), fingerprints: samples }
 }
 
 test "a marker that this user may not write is replaced all the same" {
   mark_new_store(1)
   file_details.chmod("db/newest-batch", 0o444)
-  raise("db", Marker { batch: 2 })
+  update("db", Marker { batch: 2 })
   expect load("db").batch == 2
 }
 

@@ -6,7 +6,7 @@ import file_changes
 import io
 import ./history { Entry }
 import ./layout { Layout, MergePlan, Span }
-import ./marker { Marker, Seal }
+import ./marker { FileFingerprint, Marker }
 import ./sealed { Contents }
 import ./snapshot { Snapshot, are_at_start }
 
@@ -14,6 +14,9 @@ pub type NoResults {}
 
 // The file isn't the one that the store had under that name.
 pub data Replaced { file: Text }
+
+// What's in a store's folder.
+data Inventory { layout: Layout, marker: Marker }
 
 // Seals entries, which are in the order of their tests' names, as the next batch.
 pub fn add(folder: Path, take entries: List<Entry>) {
@@ -23,39 +26,39 @@ pub fn add(folder: Path, take entries: List<Entry>) {
     io.lock,
     io.sync,
     sealed.write,
-    marker.raise,
+    marker.update,
   ]
   claim if succeeds { sealed.write returned _ }
-  claim before read_layout(_) { has_settled(folder) }
+  claim before take_inventory(_) { has_settled(folder) }
 
   // It never saves over an earlier batch.
   claim before sealed.write(path, _, _) {
-    last read_layout(folder) returned (found, _) and any span: Span {
-      span.first == span.last == layout.newest_batch(found.live) + 1
+    last take_inventory(folder) returned found and any span: Span {
+      span.first == span.last == layout.newest_batch(found.layout.live) + 1
         and path == path_of(folder, span)
     }
   }
 
   // The batch is marked before it counts as added, but not before it's been saved.
-  claim before marker.raise(_, wanted) { has_sealed(folder, wanted.batch) }
+  claim before marker.update(_, wanted) { has_sealed(folder, wanted.batch) }
   claim if succeeds { has_marked_new_file(folder) }
 
   // It can't make a replaced file pass for sound.
-  claim before marker.raise(_, wanted) {
-    last read_layout(folder) returned (found, marked) and every seal in marked {
-      if found.has(seal.span) { wanted.seals.has(seal) }
+  claim before marker.update(_, wanted) {
+    last take_inventory(folder) returned found and every recorded in found.marker.fingerprints {
+      if found.layout.has(recorded.span) { wanted.fingerprints.has(recorded) }
     }
   }
 
   io.make_folders(folder)
   _lock = io.lock(lock_path(folder))
-  (found, marked) = settled_layout(folder)
-  batch = layout.next_batch(found.live)
-  current = marker_for(folder, found, marked)
+  found = settled_inventory(folder)
+  batch = layout.next_batch(found.layout.live)
+  current = marker_for(folder, found)
   span = Span { first: batch, last: batch }
   entries.reverse()
   fingerprint = sealed.write(path_of(folder, span), next: () => entries.pop())
-  marker.raise(folder, current.with_newest(span, fingerprint))
+  marker.update(folder, current.with_newest(span, fingerprint))
 }
 
 pub type Extent = if_due | everything
@@ -68,18 +71,18 @@ pub fn compact(folder: Path, extent: Extent) {
     io.lock,
     io.sync,
     sealed.write,
-    marker.raise,
+    marker.update,
     io.remove,
     file_changes.remove_temps,
   ]
-  claim before read_layout(_) { has_settled(folder) }
+  claim before take_inventory(_) { has_settled(folder) }
 
   // The new file has a name of its own, which stands for the files that were opened for it.
   claim before sealed.write(path, _, _) {
-    last read_layout(folder) returned (found, _)
+    last take_inventory(folder) returned found
       and last open_files(folder, spans) returned _
       and any plan: MergePlan {
-        found.allows(plan) and spans == plan.sources and path == path_of(folder, plan.target)
+        found.layout.allows(plan) and spans == plan.sources and path == path_of(folder, plan.target)
       }
   }
 
@@ -92,37 +95,37 @@ pub fn compact(folder: Path, extent: Extent) {
   }
 
   // The marker is never ahead of the files, nor behind one that has become the only copy.
-  claim before marker.raise(_, wanted) {
+  claim before marker.update(_, wanted) {
     has_sealed(folder, wanted.batch)
-      or (last read_layout(folder) returned (found, _)
-        and wanted.batch == layout.newest_batch(found.live))
+      or (last take_inventory(folder) returned found
+        and wanted.batch == layout.newest_batch(found.layout.live))
   }
 
   claim before io.remove(_, _) { has_marked_new_file(folder) }
-  claim if succeeds { marker.raise(folder, _) returned _ }
+  claim if succeeds { marker.update(folder, _) returned _ }
 
-  // A replaced file is never merged, and one that's spared keeps its seal.
-  claim before open_files(_, spans, seals) {
-    last read_layout(folder) returned (_, marked) and every seal in marked {
-      if spans.has(seal.span) { seals.has(seal) }
+  // A replaced file is never merged, and one that's spared keeps its fingerprint.
+  claim before open_files(_, spans, fingerprints) {
+    last take_inventory(folder) returned found and every recorded in found.marker.fingerprints {
+      if spans.has(recorded.span) { fingerprints.has(recorded) }
     }
   }
 
-  claim before marker.raise(_, wanted) {
-    last read_layout(folder) returned (found, marked) and every seal in marked {
-      if found.has(seal.span) and not wanted.seals.has(seal) {
-        last open_files(folder, spans) returned _ and spans.has(seal.span)
+  claim before marker.update(_, wanted) {
+    last take_inventory(folder) returned found and every recorded in found.marker.fingerprints {
+      if found.layout.has(recorded.span) and not wanted.fingerprints.has(recorded) {
+        last open_files(folder, spans) returned _ and spans.has(recorded.span)
       }
     }
   }
 
   _lock = lock_existing(folder, shared: false)
-  (found, marked) = settled_layout(folder)
-  if found.live.is_empty() { fail NoResults {} }
-  count = count_to_merge(folder, found.live, extent)
-  current = marker_for(folder, found, marked)
-  if extent == :everything { check_lone_file(folder, found.files(), current) }
-  remaining = match found.plan_merge(count) {
+  found = settled_inventory(folder)
+  if found.layout.live.is_empty() { fail NoResults {} }
+  count = count_to_merge(folder, found.layout.live, extent)
+  current = marker_for(folder, found)
+  if extent == :everything { check_lone_file(folder, found.layout.files(), current) }
+  remaining = match found.layout.plan_merge(count) {
     some(plan) => merge_files(folder, plan, current)
     none => current
   }
@@ -141,24 +144,24 @@ fn count_to_merge(folder: Path, live: [Span], extent: Extent) -> Size {
 // A store's only file is never merged, but success still has to mean that the store is sound.
 fn check_lone_file(folder: Path, files: [Span], current: Marker) {
   if files.size == 1 {
-    _ = Snapshot.new(open_files(folder, files, current.seals)).check()
+    _ = Snapshot.new(open_files(folder, files, current.fingerprints)).check()
   }
 }
 
 // Replaces the plan's sources with its target. Each step is durable before the next begins.
 // Returns the marker to save once the last step is durable too.
 fn merge_files(folder: Path, plan: MergePlan, current: Marker) -> Marker {
-  var entries = Snapshot.new(open_files(folder, plan.sources, current.seals)).scan()
+  var entries = Snapshot.new(open_files(folder, plan.sources, current.fingerprints)).scan()
 
   // 1. Forget any lost file that had the target's name, or the target would look replaced.
-  marker.raise(folder, current)
+  marker.update(folder, current)
 
   // 2. Save the target beside its sources.
   fingerprint = sealed.write(path_of(folder, plan.target), next: () => entries.next())
 
   // 3. Mark the target before it's the only copy, so that its loss would be noticed.
   with_target = current.with_newest(plan.target, fingerprint)
-  marker.raise(folder, with_target)
+  marker.update(folder, with_target)
 
   // 4. Remove the sources. They stay marked for now, since a power cut could bring them back.
   for span in plan.sources { io.remove(path_of(folder, span), durable: false) }
@@ -170,28 +173,28 @@ fn merge_files(folder: Path, plan: MergePlan, current: Marker) -> Marker {
 fn clear_up(folder: Path, remaining: Marker) {
   _ = file_changes.remove_temps(folder)
   io.sync(folder)
-  marker.raise(folder, remaining)
+  marker.update(folder, remaining)
 }
 
-// The marker for just the files that were found. One that's marked keeps its seal, whatever is
-// under its name now. Any other is taken as it is, unless it's too damaged to have a fingerprint.
-fn marker_for(folder: Path, found: Layout, marked: [Seal]) -> Marker {
-  claim if succeeds { result.batch == layout.newest_batch(found.live) }
+// The marker for just the files that were found. A name keeps the fingerprint that's recorded for
+// it, whatever is under it now. Any other file is taken as it is, unless it's too damaged to open.
+fn marker_for(folder: Path, found: Inventory) -> Marker {
+  claim if succeeds { result.batch == layout.newest_batch(found.layout.live) }
   claim if succeeds {
-    every seal in marked {
-      if found.has(seal.span) { result.seals.has(seal) }
+    every recorded in found.marker.fingerprints {
+      if found.layout.has(recorded.span) { result.fingerprints.has(recorded) }
     }
   }
 
-  files = found.files()
-  var seals = marked.filter(seal => files.has(seal.span))
+  files = found.layout.files()
+  var fingerprints = found.marker.fingerprints.filter(recorded => files.has(recorded.span))
   for span in files {
-    if marked.any(seal => seal.span == span) { continue }
+    if found.marker.fingerprints.any(recorded => recorded.span == span) { continue }
     reader = sealed.open(path_of(folder, span)) catch sealed.Damaged(_) { continue }
-    seals.push(Seal { span, fingerprint: reader.fingerprint })
+    fingerprints.push(FileFingerprint { span, fingerprint: reader.fingerprint })
   }
 
-  Marker { batch: layout.newest_batch(found.live), seals }
+  Marker { batch: layout.newest_batch(found.layout.live), fingerprints }
 }
 
 fn size_of(folder: Path, span: Span) -> Size { io.open(path_of(folder, span)).size() }
@@ -207,9 +210,9 @@ fn lock_existing(folder: Path, shared: Bool) -> io.Lock {
 
 // A writer that was killed may have left a file whose name isn't durable yet. That has to be made
 // so before anything is built on it.
-fn settled_layout(folder: Path) -> (Layout, List<Seal>) {
+fn settled_inventory(folder: Path) -> Inventory {
   io.sync(folder)
-  read_layout(folder)
+  take_inventory(folder)
 }
 
 spec fn has_settled(folder: Path) -> Bool {
@@ -224,49 +227,49 @@ spec fn has_sealed(folder: Path, batch: Int) -> Bool {
 }
 
 spec fn has_marked_new_file(folder: Path) -> Bool {
-  last marker.raise(folder, wanted) returned _
+  last marker.update(folder, wanted) returned _
     and has_sealed(folder, wanted.batch)
     and last sealed.write(path, _, _) returned fingerprint
-    and any seal in wanted.seals {
-      path == path_of(folder, seal.span) and seal.fingerprint == fingerprint
+    and any recorded in wanted.fingerprints {
+      path == path_of(folder, recorded.span) and recorded.fingerprint == fingerprint
     }
 }
 
-// Also returns the marker's seals.
-fn read_layout(folder: Path) -> (Layout, List<Seal>) {
+fn take_inventory(folder: Path) -> Inventory {
   // No sealed file in the folder is overlooked.
   claim if succeeds {
     last io.list_names(folder) returned names and every name in names {
-      if Span.of_file(name) returns some(span) { result.0.has(span) }
+      if Span.of_file(name) returns some(span) { result.layout.has(span) }
     }
   }
 
-  claim if succeeds { result.0.is_whole() }
-  claim if succeeds { reaches_marker(folder, result.0) }
+  claim if succeeds { result.layout.is_whole() }
+  claim if succeeds { reaches_marker(folder, result) }
   claim if succeeds {
-    last marker.load(folder) returned marked and result.1 == marked.seals
+    last marker.load(folder) returned loaded and result.marker == loaded
   }
 
   // The live files are really there, and are never taken for covered ones.
   claim if succeeds {
-    last io.list_names(folder) returned names and every span in result.0.live {
-      names.has(span.file_name()) and not result.0.covered.has(span)
+    last io.list_names(folder) returned names and every span in result.layout.live {
+      names.has(span.file_name()) and not result.layout.covered.has(span)
     }
   }
 
   files = io.list_names(folder).filter_map(name => Span.of_file(name))
-  marked = marker.load(folder)
-  (layout.arrange(files, marked.batch), marked.seals)
+  loaded = marker.load(folder)
+  Inventory { layout: layout.arrange(files, loaded.batch), marker: loaded }
 }
 
-spec fn reaches_marker(folder: Path, found: Layout) -> Bool {
-  last marker.load(folder) returned marked and marked.batch <= layout.newest_batch(found.live)
+spec fn reaches_marker(folder: Path, found: Inventory) -> Bool {
+  last marker.load(folder) returned loaded
+    and loaded.batch <= layout.newest_batch(found.layout.live)
 }
 
 fn path_of(folder: Path, span: Span) -> Path { "{folder}/{span.file_name()}" }
 
 pub fn open(folder: Path) -> Snapshot {
-  claim before read_layout(_) { io.lock(lock_path(folder)) returned _ }
+  claim before take_inventory(_) { io.lock(lock_path(folder)) returned _ }
 
   // A query reads every sealed file in the folder.
   claim before open_files(_, spans) {
@@ -276,32 +279,33 @@ pub fn open(folder: Path) -> Snapshot {
   }
 
   claim if succeeds {
-    last read_layout(folder) returned (found, _) and reaches_marker(folder, found)
+    last take_inventory(folder) returned found and reaches_marker(folder, found)
   }
 
   // It never answers from a file that the marker has another fingerprint for.
-  claim before open_files(_, _, seals) {
-    last marker.load(folder) returned marked and seals == marked.seals
+  claim before open_files(_, _, fingerprints) {
+    last marker.load(folder) returned loaded and fingerprints == loaded.fingerprints
   }
 
   claim if succeeds {
-    last marker.load(folder) returned marked
+    last marker.load(folder) returned loaded
       and last open_files(folder, spans) returned _
-      and match_seals(result.readers, spans, marked.seals)
+      and match_fingerprints(result.readers, spans, loaded.fingerprints)
   }
 
   _lock = lock_existing(folder, shared: true)
-  (found, marked) = read_layout(folder)
-  if found.live.is_empty() { fail NoResults {} }
-  Snapshot.new(open_files(folder, found.files(), marked), covered_count: found.covered.size)
+  found = take_inventory(folder)
+  if found.layout.live.is_empty() { fail NoResults {} }
+  readers = open_files(folder, found.layout.files(), found.marker.fingerprints)
+  Snapshot.new(readers, covered_count: found.layout.covered.size)
 }
 
-fn open_files(folder: Path, spans: [Span], seals: [Seal]) -> List<sealed.Reader> {
+fn open_files(folder: Path, spans: [Span], fingerprints: [FileFingerprint]) -> List<sealed.Reader> {
   claim never uses files except [files.read]
   claim if succeeds { are_named(result, folder, spans) }
-  claim if succeeds { match_seals(result, spans, seals) }
+  claim if succeeds { match_fingerprints(result, spans, fingerprints) }
   claim every files: List<Contents> {
-    if are_saved(files, folder, spans) and are_expected(files, spans, seals) {
+    if are_saved(files, folder, spans) and are_expected(files, spans, fingerprints) {
       fails io.Error or (succeeds and are_at_start(result, files))
     }
   }
@@ -314,7 +318,9 @@ fn open_files(folder: Path, spans: [Span], seals: [Seal]) -> List<sealed.Reader>
 
     path = path_of(folder, span)
     reader = sealed.open(path)
-    if seals.any(seal => seal.span == span and seal.fingerprint != reader.fingerprint) {
+    if fingerprints.any(
+      recorded => recorded.span == span and recorded.fingerprint != reader.fingerprint
+    ) {
       fail Replaced { file: path.display() }
     }
 
@@ -330,20 +336,24 @@ spec fn are_saved(files: [Contents], folder: Path, spans: [Span]) -> Bool {
     and every at, span in spans { sealed.holds(path_of(folder, span).display(), files[at]) }
 }
 
-// Each file is the one that the seals have for its name, if they have any.
-spec fn are_expected(files: [Contents], spans: [Span], seals: [Seal]) -> Bool {
+// Each file has the fingerprint that's recorded for its name, if one is.
+spec fn are_expected(files: [Contents], spans: [Span], fingerprints: [FileFingerprint]) -> Bool {
   files.size == spans.size and every at, span in spans {
-    every seal in seals {
-      if seal.span == span { seal.fingerprint == files[at].fingerprint() }
+    every recorded in fingerprints {
+      if recorded.span == span { recorded.fingerprint == files[at].fingerprint() }
     }
   }
 }
 
 // The same, for files that are open.
-spec fn match_seals(readers: [sealed.Reader], spans: [Span], seals: [Seal]) -> Bool {
+spec fn match_fingerprints(
+  readers: [sealed.Reader],
+  spans: [Span],
+  fingerprints: [FileFingerprint],
+) -> Bool {
   readers.size == spans.size and every at, span in spans {
-    every seal in seals {
-      if seal.span == span { seal.fingerprint == readers[at].fingerprint }
+    every recorded in fingerprints {
+      if recorded.span == span { recorded.fingerprint == readers[at].fingerprint }
     }
   }
 }

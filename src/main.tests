@@ -638,11 +638,11 @@ test "a damaged or missing file is reported" with scenarios {
   })
 }
 
-const queries: List<Text> = [
+const query_commands: List<Text> = [
   "db history a", "db build 1", "db began a", "db began", "db flips", "db triage 1", "db check",
 ]
 
-const store_commands: List<Text> = queries + ["db merge", "db add late"]
+const store_commands: List<Text> = query_commands + ["db merge", "db add late"]
 
 fn files_on_disk() -> Map<Text, List<u8>> { scenarios.main_host().edit_disk(disk => disk.files) }
 
@@ -703,7 +703,7 @@ test "a store with no marker opens, and gets one from its next add or merge" wit
     for _ in 0..batches { _ = printed("db add nightly") }
     remove_file("db/newest-batch")
     before = files_on_disk()
-    for query in queries + ["db add"] { _ = printed(query) }
+    for query in query_commands + ["db add"] { _ = printed(query) }
     expect files_on_disk() == before
 
     _ = printed(command)
@@ -724,7 +724,7 @@ fn bytes_of(path: Str) -> List<u8> { read_file_bytes(path) else panic("the test 
 
 fn expect_replaced(path: Str) {
   before = files_on_disk()
-  for command in queries + ["db merge"] {
+  for command in query_commands + ["db merge"] {
     expect run_command(command) == complaint(3, "\"{path}\" has been replaced by another file")
   }
 
@@ -784,7 +784,7 @@ fn add_without_fingerprints() {
 test "an earlier version's files are protected from the next add or merge" with scenarios {
   with_tool(() => {
     add_without_fingerprints()
-    for query in queries { _ = printed(query) }
+    for query in query_commands { _ = printed(query) }
     _ = printed(each("db add late", "db merge"))
     write_file("db/000001-000001.streaks", old_file)
     expect_replaced("db/000001-000001.streaks")

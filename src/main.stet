@@ -7,6 +7,7 @@ import system
 import ./history { Build }
 import ./intake
 import ./layout
+import ./naming { Naming }
 import ./queries
 import ./report
 import ./sealed
@@ -85,15 +86,19 @@ fn run(folder: Path, command: Command) -> u8 {
 
   match command {
     :add(files) => intake.add_results(folder, files.map(file => file.path()))
-    :history(test, options) => queries.print_history(folder, test.text(), prefix_of(options.trim))
-    :build(number, options) => queries.print_outcomes(folder, number, prefix_of(options.trim))
-    :began(some(test), options) =>
-      queries.print_failure(folder, test.text(), options.at else max_build, prefix_of(options.trim))
+    :history(test, options) => queries.print_history(folder, test.text(), naming_for(options.trim))
+    :build(number, options) => queries.print_outcomes(folder, number, naming_for(options.trim))
+    :began(some(test), options) => queries.print_failure(
+      folder,
+      test.text(),
+      options.at else max_build,
+      naming_for(options.trim),
+    )
     :began(none, options) =>
-      queries.print_failures(folder, options.at else max_build, prefix_of(options.trim))
+      queries.print_failures(folder, options.at else max_build, naming_for(options.trim))
     :flips(options) => {
       last = options.to else max_build
-      queries.print_ranking(folder, options.from, last, options.top, prefix_of(options.trim))
+      queries.print_ranking(folder, options.from, last, options.top, naming_for(options.trim))
     }
     :triage(options) => return run_triage(folder, options)
     :merge => store.compact(folder, :everything)
@@ -111,12 +116,11 @@ fn run_triage(folder: Path, options: TriageOptions) -> u8 {
 
   build = options.build
   question = Question { build, base: options.since else (build - 1), window: options.window }
-  answer = queries.print_triage(folder, question, options.all, prefix_of(options.trim))
+  answer = queries.print_triage(folder, question, options.all, naming_for(options.trim))
   if answer.has_alarm() { 4 } else { 0 }
 }
 
-// No name begins with a prefix that isn't UTF-8, so it does what an empty one does.
-fn prefix_of(option: cli.AnyText?) -> Text { queries.as_typed(option?.text() else "") else "" }
+fn naming_for(trim: cli.AnyText?) -> Naming { Naming.new(trim?.text() else "") }
 
 fn complain(exit_code: u8, message: Str) -> u8 {
   io.report(exit_code, "streaks: {system.unquoted_line(message)}")

@@ -1,43 +1,42 @@
 // Each query opens the store, works out its answer and prints it.
 import io
-import system
 import ./failure
 import ./flips { Ranked }
 import ./history { Build, Entry, History }
-import ./names
+import ./naming { Naming }
 import ./report
 import ./snapshot { Scan, Snapshot }
 import ./store
 import ./triage { Question, Triage }
-import ./trim
 
 pub data UnknownTest { argument: Text }
 pub data UntestedBuild { build: Build }
 
-pub fn print_history(folder: Path, argument: Str, prefix: Str) {
-  entry = entry_named(store.open(folder), argument, prefix)
+pub fn print_history(folder: Path, argument: Str, naming: Naming) {
+  var snapshot = store.open(folder)
+  entry = entry_named(edit snapshot, argument, naming)
   print_text(report.streak_lines(entry.history))
 }
 
-pub fn print_outcomes(folder: Path, build: Build, prefix: Str) {
-  print_each_test(folder, prefix, history => some(history.outcome_on(build)), report.outcome_line)
+pub fn print_outcomes(folder: Path, build: Build, naming: Naming) {
+  print_each_test(folder, naming, history => some(history.outcome_on(build)), report.outcome_line)
 }
 
-pub fn print_failure(folder: Path, argument: Str, build: Build, prefix: Str) {
-  snapshot = store.open(folder)
-  entry = entry_named(snapshot, argument, prefix)
-  name = trim.shortened(entry.test, prefix, other => snapshot.find(other) is not none)
+pub fn print_failure(folder: Path, argument: Str, build: Build, naming: Naming) {
+  var snapshot = store.open(folder)
+  entry = entry_named(edit snapshot, argument, naming)
+  name = naming.shown(entry.test, edit snapshot)
   print_text(match failure.as_of(entry.history, build) {
     some(found) => report.failure_line(name, found)
     none => report.not_failing_line(name)
   })
 }
 
-pub fn print_failures(folder: Path, build: Build, prefix: Str) {
-  print_each_test(folder, prefix, history => failure.as_of(history, build), report.failure_line)
+pub fn print_failures(folder: Path, build: Build, naming: Naming) {
+  print_each_test(folder, naming, history => failure.as_of(history, build), report.failure_line)
 }
 
-pub fn print_ranking(folder: Path, first: Build, last: Build, top: Int, prefix: Str) {
+pub fn print_ranking(folder: Path, first: Build, last: Build, top: Int, naming: Naming) {
   require first <= last, top >= 0
 
   var scan = store.open(folder).scan(), flaky = List<Ranked>()
@@ -46,48 +45,46 @@ pub fn print_ranking(folder: Path, first: Build, last: Build, top: Int, prefix: 
     if count > 0 { flaky.push(Ranked { test: entry.test, flips: count }) }
   }
 
-  ranking = flips.rank(flaky, top)
-  print_text(report.ranking_lines(ranking, test => short_name(test, prefix, edit scan)))
+  var lines = ""
+  for ranked in flips.rank(flaky, top) {
+    lines.add(report.flips_line(naming.shown(ranked.test, edit scan), ranked.flips))
+  }
+
+  print_text(lines)
 }
 
 // Returns the answer that it printed.
-pub fn print_triage(folder: Path, question: Question, lists_stale: Bool, prefix: Str) -> Triage {
+pub fn print_triage(folder: Path, question: Question, lists_stale: Bool, naming: Naming) -> Triage {
   // A store that couldn't be read to its end never looks like a clean build.
   claim before print_text(_) {
-    store.open(folder) returned _ and Scan.next never failed and Scan.has never failed
+    store.open(folder) returned _ and Scan.next never failed and Scan.has_test never failed
   }
 
   var scan = store.open(folder).scan(), answer = Triage.new(question)
   while scan.next() is some(entry) { answer.add(entry) }
   if not answer.has_any_run { fail UntestedBuild { build: question.build } }
 
-  print_text(report.triage_lines(answer, lists_stale, test => short_name(test, prefix, edit scan)))
+  var lines = ""
+  for row in report.listed_rows(answer, lists_stale) {
+    lines.add(report.finding_line(naming.shown(row.test, edit scan), row.finding))
+  }
+
+  print_text(lines + report.counts_line(answer))
   answer
 }
 
 pub fn print_summary(folder: Path) { print_text(report.summary_line(store.open(folder).check())) }
 
-// The runtime escapes some of an argument's bytes, and a stored name has none escaped.
-// Returns none if the argument isn't UTF-8.
-pub fn as_typed(argument: Str) -> Text? { system.raw_name_bytes(argument).into_text() }
-
-fn entry_named(snapshot: Snapshot, argument: Str, prefix: Str) -> Entry {
-  if as_typed(argument) is some(spelling) {
-    test = trim.restored(names.meant_by(spelling), prefix, name => snapshot.find(name) is not none)
-    if snapshot.find(test) is some(history) { return Entry { test, history } }
-  }
-
-  fail UnknownTest { argument }
-}
-
-fn short_name(test: Str, prefix: Str, edit scan: Scan) -> Str {
-  trim.shortened(test, prefix, name => scan.has(name))
+fn entry_named(edit snapshot: Snapshot, argument: Str, naming: Naming) -> Entry {
+  test = naming.meant_by(argument, edit snapshot) else fail UnknownTest { argument }
+  history = snapshot.find(test) else fail UnknownTest { argument }
+  Entry { test, history }
 }
 
 // Prints a line for each test that has an answer.
 fn print_each_test<T>(
   folder: Path,
-  prefix: Str,
+  naming: Naming,
   answer_for: fn(History) -> T?,
   line_for: fn(Str, T) -> Text,
 ) {
@@ -95,7 +92,7 @@ fn print_each_test<T>(
   io.with_stdout(
     print => while scan.next() is some(entry) {
       answer = answer_for(entry.history) else continue
-      print(line_for(short_name(entry.test, prefix, edit scan), answer))
+      print(line_for(naming.shown(entry.test, edit scan), answer))
     }
   )
 }

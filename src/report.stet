@@ -1,11 +1,11 @@
-// The lines that the queries print. Names come last, as they do in the input.
+// The lines that the queries print. Names come last, as they do in the input. Each `name` is the
+// one to show, with any prefix already off, and is only quoted here.
 import ./failure { Failure, Fix }
-import ./flips { Ranked }
 import ./history { History }
 import ./names
 import ./outcome { Outcome }
 import ./snapshot { Summary }
-import ./triage { Group, Triage }
+import ./triage { Finding, Group, Row, Triage }
 
 // A line for each streak, from the test's first result to its last.
 pub fn streak_lines(history: History) -> Text {
@@ -18,11 +18,11 @@ pub fn streak_lines(history: History) -> Text {
   lines
 }
 
-pub fn outcome_line(test: Str, outcome: Outcome) -> Text {
-  "{outcome.word} {names.printed(test)}\n"
+pub fn outcome_line(name: Str, outcome: Outcome) -> Text {
+  "{outcome.word} {names.printed(name)}\n"
 }
 
-pub fn failure_line(test: Str, failure: Failure) -> Text {
+pub fn failure_line(name: Str, failure: Failure) -> Text {
   start = if failure.earliest == failure.first_seen {
     "at build {failure.first_seen}"
   } else if failure.earliest == 0 {
@@ -31,45 +31,45 @@ pub fn failure_line(test: Str, failure: Failure) -> Text {
     "in builds {failure.earliest}-{failure.first_seen}"
   }
 
-  "began {start}, last seen at {failure.last_seen}: {names.printed(test)}\n"
+  "began {start}, last seen at {failure.last_seen}: {names.printed(name)}\n"
 }
 
-pub fn not_failing_line(test: Str) -> Text { "not failing: {names.printed(test)}\n" }
+pub fn not_failing_line(name: Str) -> Text { "not failing: {names.printed(name)}\n" }
 
-// `name_of` gives the name to show for a stored one, before any quoting.
-pub fn ranking_lines<E>(ranking: [Ranked], name_of: fn(Str) -> Str fails E) -> Text {
-  ranking.map(ranked => "{ranked.flips} {names.printed(name_of(ranked.test))}\n").join("")
-}
+pub fn flips_line(name: Str, flips: u64) -> Text { "{flips} {names.printed(name)}\n" }
 
-pub fn triage_lines<E>(triage: Triage, lists_stale: Bool, name_of: fn(Str) -> Str fails E) -> Text {
-  var lines = "", counts = ""
-  for group in Group.all {
-    var count = 0
+// The rows that get a line, in order: each group in turn, and then the fixed tests.
+pub fn listed_rows(triage: Triage, lists_stale: Bool) -> List<read Row> {
+  var listed = List<read Row>()
+  for group in Group.all.filter(group => group != :stale or lists_stale) {
     for row in triage.rows {
-      if row.finding is :failing(its_group, failure) and its_group == group {
-        count += 1
-        if group == :stale and not lists_stale { continue }
-        lines.add("{group.word}, {failure_line(name_of(row.test), failure)}")
-      }
+      if row.is_in(group) { listed.push(row) }
     }
-
-    counts.add("{count} {group.word}, ")
   }
 
-  var fixed = 0
   for row in triage.rows {
-    if row.finding is :fixed(fix) {
-      fixed += 1
-      lines.add(fix_line(name_of(row.test), fix))
-    }
+    if row.is_fixed() { listed.push(row) }
   }
 
-  lines + "{counts}{fixed} fixed, {triage.untested} untested\n"
+  listed
 }
 
-fn fix_line(test: Str, fix: Fix) -> Text {
+pub fn finding_line(name: Str, finding: Finding) -> Text {
+  match finding {
+    :failing(group, failure) => "{group.word}, {failure_line(name, failure)}"
+    :fixed(fix) => fix_line(name, fix)
+  }
+}
+
+fn fix_line(name: Str, fix: Fix) -> Text {
   place = if fix.earliest == fix.first_pass { "at build" } else { "in builds" }
-  "fixed {place} {range_text(fix.earliest, fix.first_pass)}: {names.printed(test)}\n"
+  "fixed {place} {range_text(fix.earliest, fix.first_pass)}: {names.printed(name)}\n"
+}
+
+pub fn counts_line(triage: Triage) -> Text {
+  groups = Group.all.map(group => "{triage.rows.count(row => row.is_in(group))} {group.word}")
+  fixed = triage.rows.count(row => row.is_fixed())
+  "{groups.join(", ")}, {fixed} fixed, {triage.untested} untested\n"
 }
 
 pub fn summary_line(summary: Summary) -> Text {

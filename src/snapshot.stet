@@ -6,6 +6,11 @@ import ./history { Build, Entry, History, merge }
 import ./outcome { Outcome, combine }
 import ./sealed { Contents }
 
+pub trait StoredNames {
+  // Whether any result was added for the test.
+  has_test(edit self, test: Str) -> Bool fails io.Error | sealed.Damaged
+}
+
 // The store as it was at one moment. The last `covered_count` readers are those of covered files.
 pub type Snapshot { pub readonly readers: List<sealed.Reader>, covered_count: Size }
   claim @covered_count <= @readers.size
@@ -37,6 +42,12 @@ pub fn Snapshot.find(self, test: Str) -> History? {
   }
 
   found
+}
+
+pub Snapshot is StoredNames {
+  fn has_test(edit self, test: Str) -> Bool fails io.Error | sealed.Damaged {
+    @find(test) is not none
+  }
 }
 
 fn include(edit merged: History?, take part: History) {
@@ -128,35 +139,37 @@ pub Scan is Iterator {
   }
 }
 
-// Whether any result was added for the test, wherever the scan has got to.
-pub fn Scan.has(edit self, test: Str) -> Bool {
-  claim never uses files except [files.read]
-  claim have_same_names(@readers, old @readers)
-  claim every files: List<Contents> {
-    every done: Text {
-      if (old self).is_after(files, done) and are_intact(old @readers, files) {
-        fails io.Error
-          or (succeeds
-            and @is_after(files, done)
-            and result == any file in files { file.history_of(test) is not none })
-      }
-    }
-  }
-
-  for at in 0..@readers.size {
-    invariant have_same_names(@readers, old @readers)
-    invariant every files: List<Contents> {
+// A scan answers for every test, wherever it has got to, and keeps its place.
+pub Scan is StoredNames {
+  fn has_test(edit self, test: Str) -> Bool fails io.Error | sealed.Damaged {
+    claim never uses files except [files.read]
+    claim have_same_names(@readers, old @readers)
+    claim every files: List<Contents> {
       every done: Text {
         if (old self).is_after(files, done) and are_intact(old @readers, files) {
-          @is_after(files, done) and every file in files[..at] { file.history_of(test) is none }
+          fails io.Error
+            or (succeeds
+              and @is_after(files, done)
+              and result == any file in files { file.history_of(test) is not none })
         }
       }
     }
 
-    if @readers[at].has(test) { return true }
-  }
+    for at in 0..@readers.size {
+      invariant have_same_names(@readers, old @readers)
+      invariant every files: List<Contents> {
+        every done: Text {
+          if (old self).is_after(files, done) and are_intact(old @readers, files) {
+            @is_after(files, done) and every file in files[..at] { file.history_of(test) is none }
+          }
+        }
+      }
 
-  false
+      if @readers[at].has(test) { return true }
+    }
+
+    false
+  }
 }
 
 // Moves a reader past `test`, and returns its history if the file has one.

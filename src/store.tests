@@ -31,8 +31,8 @@ test "a scan knows which tests are stored, both behind it and ahead, and keeps i
   add("db", [entry("e", "P")])
   for expected in merged_batches() {
     expect scan.next() == expected
-    for test in ["d", "a", "c", "b"] { expect scan.has(test) }
-    for test in ["", "bb", "e"] { expect not scan.has(test) }
+    for test in ["d", "a", "c", "b"] { expect scan.has_test(test) }
+    for test in ["", "bb", "e"] { expect not scan.has_test(test) }
   }
 }
 

@@ -2,32 +2,13 @@
 import crc
 import printf
 import server/scenarios {
-  CommandResult, check_all_or_nothing, check_concurrent, read_file_bytes, remove_file, run_command,
-  start_command, write_file,
+  CommandResult, check_all_or_nothing, check_concurrent, remove_file, run_command, start_command,
+  write_file,
 }
-
-const nightly = "1 passed a\n2 passed a\n5 failed a\n1 passed b\n2 skipped b\n"
-const late = "3 passed a\n5 passed a\n3 failed c\n"
-const rerun = "1 failed b\n6 failed a\n"
-
-fn with_tool(scene: fn()) {
-  scenarios.run(
-    main,
-    autostart: false,
-    files: [("nightly", nightly), ("late", late), ("rerun", rerun)],
-    scene,
-  )
-}
-
-// What a command prints, if it succeeds as it's expected to.
-fn printed(arguments: Str, input: Str = "") -> Text {
-  outcome = run_command(arguments, input)
-  expect outcome.exit_code == 0 and outcome.stderr == ""
-  outcome.stdout
-}
-
-fn complaint(exit_code: Int, message: Str) -> CommandResult {
-  CommandResult { exit_code, stderr: "streaks: {message}\n" }
+import ./samples { results_of }
+import ./tool {
+  bytes_of, complaint, expect_lines, expect_triage, files_on_disk, late, move_file, nightly,
+  old_file, printed, query_commands, store_commands, two_blocks, with_tool,
 }
 
 test "late results and reruns are stitched into a test's history" with scenarios {
@@ -89,20 +70,6 @@ test "a query with no last build goes up to the largest" with scenarios {
   })
 }
 
-// The results of some tests, each drawn as in samples.tests.
-fn results_of(pictures: [(Str, Str)]) -> Text {
-  var lines = ""
-  for (name, picture) in pictures {
-    for build, letter in picture.bytes {
-      if letter is 'F' | 'M' { lines.add("{build} failed {name}\n") }
-      if letter is 'P' | 'M' { lines.add("{build} passed {name}\n") }
-      if letter == 's' { lines.add("{build} skipped {name}\n") }
-    }
-  }
-
-  lines
-}
-
 fn add_builds_to_triage() {
   results = results_of([
     ("login", ".PPPPPPPF"),
@@ -118,11 +85,6 @@ fn add_builds_to_triage() {
     ("boot", "FPPPPPPPPs"),
   ])
   expect printed("db add", results) == "added 77 results of 11 tests\n"
-}
-
-fn expect_triage(arguments: Str, exit_code: Int, lines: [Str]) {
-  expect run_command("db triage {arguments}")
-    == CommandResult { exit_code, stdout: lines.join("\n") + "\n" }
 }
 
 test "triage prints the groups in order, and then their counts" with scenarios {
@@ -484,10 +446,6 @@ fn add_long_names() {
   expect printed("db add", results) == "added 14 results of 4 tests\n"
 }
 
-fn expect_lines(arguments: Str, lines: [Str]) {
-  expect printed("db {arguments}") == lines.join("\n") + "\n"
-}
-
 test "--trim leaves a prefix off names, and keeps the other tests and the order" with scenarios {
   with_tool(() => {
     add_long_names()
@@ -615,9 +573,6 @@ test "names that differ only in how they end are different tests" with scenarios
   })
 }
 
-const old_file =
-  "\0\u{6}old\t14\u{3}\0\0\u{2}\0\u{3}\0\u{f}%pAK\u{6}old\t14\u{c}\0\0\0\0\0\0\0y2\0nSTREAKS1"
-
 test "a file that an earlier version wrote is read, and its names are quoted" with scenarios {
   with_tool(() => {
     write_file("db/000001-000001.streaks", old_file)
@@ -638,14 +593,6 @@ test "a damaged or missing file is reported" with scenarios {
   })
 }
 
-const query_commands: List<Text> = [
-  "db history a", "db build 1", "db began a", "db began", "db flips", "db triage 1", "db check",
-]
-
-const store_commands: List<Text> = query_commands + ["db merge", "db add late"]
-
-fn files_on_disk() -> Map<Text, List<u8>> { scenarios.main_host().edit_disk(disk => disk.files) }
-
 fn expect_store_refused(message: Str) {
   before = files_on_disk()
   for command in store_commands { expect run_command(command) == complaint(3, message) }
@@ -655,7 +602,7 @@ fn expect_store_refused(message: Str) {
 test "a lost newest file is reported until it's put back" with scenarios {
   with_tool(() => {
     for line in ["1 passed a\n", "2 failed a\n"] { _ = printed("db add", line) }
-    backup = read_file_bytes("db/000002-000002.streaks") else panic("it was just added")
+    backup = bytes_of("db/000002-000002.streaks")
     remove_file("db/000002-000002.streaks")
     expect_store_refused("a sealed file is missing: none has batch 2")
     expect printed("db add") == "added 0 results of 0 tests\n"
@@ -681,9 +628,7 @@ test "with no backup, a store carries on once a file is renamed, or the marker i
     for name in ["000002-000002", "000003-000003"] { remove_file("db/{name}.streaks") }
     expect_store_refused("a sealed file is missing: none has batch 2-3")
     if each(false, true) {
-      kept = read_file_bytes("db/000001-000001.streaks") else panic("it was just added")
-      write_file("db/000001-000003.streaks", kept)
-      remove_file("db/000001-000001.streaks")
+      move_file("db/000001-000001.streaks", "db/000001-000003.streaks")
     } else {
       remove_file("db/newest-batch")
     }
@@ -720,8 +665,6 @@ test "a damaged marker is reported" with scenarios {
   })
 }
 
-fn bytes_of(path: Str) -> List<u8> { read_file_bytes(path) else panic("the test made that file") }
-
 fn expect_replaced(path: Str) {
   before = files_on_disk()
   for command in query_commands + ["db merge"] {
@@ -751,11 +694,6 @@ test "a file that's overwritten by a sound one is reported until it's put back" 
     expect printed("db history b") == "3-9 passed\n"
     for command in store_commands { _ = printed(command) }
   })
-}
-
-fn move_file(from: Str, to: Str) {
-  write_file(to, bytes_of(from))
-  remove_file(from)
 }
 
 test "a store that's moved still opens, and still notices a replaced file" with scenarios {
@@ -834,16 +772,13 @@ test "a file that's renamed to just a lost file's name needs one more number" wi
 test "an add is refused if a renamed file has taken the last batch number" with scenarios {
   with_tool(() => {
     _ = printed("db add nightly")
-    whole = read_file_bytes("db/000001-000001.streaks") else panic("it was just added")
+    whole = bytes_of("db/000001-000001.streaks")
     write_file("db/000002-{Int.max_value()}.streaks", whole)
     expect run_command("db add late")
       == complaint(3, "the sealed files' names leave no number for another batch")
     expect printed("db history a") == "1-2 passed\n3-4 not-run\n5 failed\n"
   })
 }
-
-// The long name fills a block, so that a and b are in different ones.
-fn two_blocks() -> Text { "1 passed a\n1 passed a{"x".repeat(16 << 10)}\n4 failed b\n" }
 
 test "damage in a later block stops each command that needs it, and loses no file" with scenarios {
   with_tool(() => {
@@ -852,7 +787,7 @@ test "damage in a later block stops each command that needs it, and loses no fil
     commands = ["db history b", "db began b", "db build 4", "db began", "db flips", "db check"]
     answers = commands.map(command => printed(command))
 
-    whole = read_file_bytes("db/000001-000001.streaks") else panic("it was just added")
+    whole = bytes_of("db/000001-000001.streaks")
     var damaged = copy whole
     damaged[whole.find('b') else panic("the second block starts with b")] = 'c'
     write_file("db/000001-000001.streaks", damaged)
@@ -874,7 +809,7 @@ test "damage where a short name could be stored is reported, and not taken for n
     with scenarios {
   with_tool(() => {
     _ = printed("db add", two_blocks() + "1 passed t/a\n")
-    var damaged = read_file_bytes("db/000001-000001.streaks") else panic("it was just added")
+    var damaged = bytes_of("db/000001-000001.streaks")
     damaged[damaged.find('a') else panic("the first block starts with a")] = 'A'
     write_file("db/000001-000001.streaks", damaged)
     expect printed("db began t/a") == "not failing: t/a\n"
@@ -890,10 +825,9 @@ test "a merge reports damage in a store's only file" with scenarios {
     expect run_command("db merge") == complaint(3, "\"db/000001-000001.streaks\" is damaged")
 
     // This store has no marker, and only a block is damaged.
-    write_file(
-      "old/000001-000001.streaks",
-      "\0\u{6}odd\t14\u{3}\0\0\u{2}\0\u{3}\0\u{f}%pAK\u{6}old\t14\u{c}\0\0\0\0\0\0\0y2\0nSTREAKS1",
-    )
+    var damaged = copy old_file.bytes
+    damaged[damaged.find('l') else panic("the block's one name starts with old")] = 'd'
+    write_file("old/000001-000001.streaks", damaged)
     expect run_command("old merge") == complaint(3, "\"old/000001-000001.streaks\" is damaged")
   })
 }
@@ -959,7 +893,7 @@ test "whatever fails, a batch that sets off a merge loses nothing" with scenario
 test "a batch is kept if the merge that it sets off fails" with scenarios {
   with_tool(() => {
     add_eight_batches()
-    whole = read_file_bytes("db/000008-000008.streaks") else panic("it was just added")
+    whole = bytes_of("db/000008-000008.streaks")
     write_file("db/000008-000008.streaks", whole[1..])
     expect run_command("db add", "9 failed a\n") == CommandResult {
       ..complaint(3, "\"db/000008-000008.streaks\" is damaged"),
@@ -1010,7 +944,7 @@ test "whatever fails, a merge of a file that was put back loses nothing" with sc
   with_tool(() => {
     _ = printed("backup add nightly")
     _ = printed("db add late")
-    kept = read_file_bytes("backup/000001-000001.streaks") else panic("it was just added")
+    kept = bytes_of("backup/000001-000001.streaks")
     write_file("db/000001-000002.streaks", kept)
     expect printed("db history a") == "1-3 passed\n4 not-run\n5 mixed\n"
     check_all_or_nothing("db merge", reads: reads, ignored_files: renumbered)

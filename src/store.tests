@@ -17,6 +17,66 @@ fn merged_batches() -> List<Entry> {
   [entry("a", ".s"), entry("b", "PPPPM"), entry("c", "F"), entry("d", "P")]
 }
 
+fn sealed_names() -> List<Text> {
+  io.list_names("db").filter(name => name.ends_with(".streaks"))
+}
+
+// Each of these tests has just that history. The store may have other tests too.
+fn has_entries(expected: [Entry]) -> Bool {
+  snapshot = open("db")
+  expected.all(one => snapshot.find(one.test) == one.history)
+}
+
+fn reports_replaced_file() -> Bool {
+  _ = open("db") catch Replaced(_) { return true }
+  false
+}
+
+// Takes the `lost` files away for a moment. The store has to say so, or still have the results.
+fn expect_no_silent_loss(lost: [Text], reported: [Entry]) {
+  for name in lost { io.rename("db/{name}", "./{name}") }
+  expect has_entries(reported) catch layout.MissingBatches(_) { true }
+  for name in lost { io.rename("./{name}", "db/{name}") }
+}
+
+// Puts a sealed file in the folder, durably, and leaves the marker as it is.
+fn plant_file(name: Str, take entries: List<Entry>) {
+  entries.reverse()
+  _ = sealed.write("db/{name}", next: () => entries.pop())
+}
+
+// What a writer leaves if it's killed between naming its file and syncing the folder.
+fn seal_and_get_killed(name: Str, take entries: List<Entry>) {
+  plant_file("pending", entries)
+  io.rename("db/pending", "db/{name}", durable: false)
+}
+
+// A fault comes after at most this many changes to the disk. That has to outlast a whole merge, or
+// its last steps would never meet one, so `finishes` checks that it does.
+const max_changes = 40
+
+type Changes = Int where 0 <= it <= max_changes
+type Fault = power_cut(Changes, seed: Size) | failed_change(Changes)
+
+// Returns true if the work got to its end.
+fn finishes<E>(fault: Fault?, work: fn() fails E | io.Error) -> Bool {
+  if fault is some(:power_cut(changes, _)) { Disk.power_loss_after = changes }
+  if fault is some(:failed_change(changes)) { Disk.failing_changes = [changes] }
+  changes_before = Disk.changes_tried
+  var has_finished = true
+  work() catch io.Error(_) { has_finished = false }
+  expect Disk.changes_tried - changes_before <= max_changes
+  if fault is some(:power_cut(_, seed)) { Disk.restart(seed) }
+  Disk.failing_changes = []
+  expect has_finished or fault is not none
+  has_finished
+}
+
+fn each_fault() -> Fault {
+  changes = each(0..=max_changes)
+  if each(false, true) { :failed_change(changes) } else { :power_cut(changes, each(0..4)) }
+}
+
 test "streaks are stitched across files" {
   add_overlapping_batches()
   snapshot = open("db")
@@ -110,28 +170,17 @@ test "builds on which nothing changes take no more room" {
   expect open("db").find("a") == drawn("P".repeat(100))
 }
 
-// What a writer leaves if it's killed between naming its file and syncing the folder.
-fn seal_and_get_killed(name: Str, take entries: List<Entry>) {
-  entries.reverse()
-  _ = sealed.write("db/pending", next: () => entries.pop())
-  io.rename("db/pending", "db/{name}", durable: false)
-}
-
 test "a power cut in the add after a killed one leaves no gap" {
   add("db", [entry("a", "P")])
   seal_and_get_killed("000002-000002.streaks", [entry("b", "P")])
-  Disk.power_loss_after = each(0..12)
-  add("db", [entry("c", "P")]) catch io.Error(_) {}
-  Disk.restart(each(0..20))
+  _ = finishes(:power_cut(each(0..=max_changes), each(0..20)), () => add("db", [entry("c", "P")]))
   expect open("db").find("a") == drawn("P")
 }
 
 test "a power cut in the merge after a killed one loses nothing" {
   add_overlapping_batches()
   seal_and_get_killed("000001-000003.streaks", merged_batches())
-  Disk.power_loss_after = each(0..=40)
-  compact("db", :everything) catch io.Error(_) {}
-  Disk.restart(each(0..20))
+  _ = finishes(:power_cut(each(0..=max_changes), each(0..20)), () => compact("db", :everything))
   expect open("db").scan().list() == merged_batches()
 }
 
@@ -176,13 +225,13 @@ test "damage in a covered file is reported too" {
 }
 
 test "a merge that takes a new number is marked before it removes a file" {
-  add("db", [entry("a", "F")])
-  seal_and_get_killed("000001-000002.streaks", [entry("b", "F")])
-  io.sync("db")
-  _ = finishes(:power_cut(each(0..=40), each(0..4)), () => compact("db", :everything))
-  expect has_tests(["a", "b"])
+  (a, b) = (entry("a", "F"), entry("b", "F"))
+  add("db", [a])
+  plant_file("000001-000002.streaks", [b])
+  _ = finishes(:power_cut(each(0..=max_changes), each(0..4)), () => compact("db", :everything))
+  expect has_entries([a, b])
   if io.exists("db/000001-000003.streaks") {
-    expect_no_silent_loss(["000001-000003.streaks"], ["a", "b"])
+    expect_no_silent_loss(["000001-000003.streaks"], [a, b])
   }
 }
 
@@ -201,7 +250,7 @@ test "however the files' numbers overlap, every result in them is read and kept"
   // Each file has a test of its own, with the same name.
   names = spans.map(span => span.file_name()).sorted()
   io.make_folders("db")
-  for name in names { seal_and_get_killed(name, [entry(name, "P")]) }
+  for name in names { plant_file(name, [entry(name, "P")]) }
 
   entries = names.map(name => entry(name, "P"))
   expect open("db").scan().list() == entries
@@ -212,56 +261,25 @@ test "however the files' numbers overlap, every result in them is read and kept"
 }
 
 type Write = add | merge(Extent)
-type Changes = Int where 0 <= it <= 40  // how many changes to the disk come before a fault
-type Fault = power_cut(Changes, seed: Size) | failed_change(Changes)
 type Steps = List<(Write, Fault?)> where it.size <= 20
 
-// Returns true if the work got to its end.
-fn finishes<E>(fault: Fault?, work: fn() fails E | io.Error) -> Bool {
-  if fault is some(:power_cut(changes, _)) { Disk.power_loss_after = changes }
-  if fault is some(:failed_change(changes)) { Disk.failing_changes = [changes] }
-  var has_finished = true
-  work() catch io.Error(_) { has_finished = false }
-  if fault is some(:power_cut(_, seed)) { Disk.restart(seed) }
-  Disk.failing_changes = []
-  expect has_finished or fault is not none
-  has_finished
-}
-
-fn each_fault() -> Fault {
-  changes = each(0..=40)
-  if each(false, true) { :failed_change(changes) } else { :power_cut(changes, each(0..4)) }
-}
-
-fn has_tests(tests: [Text]) -> Bool {
-  snapshot = open("db")
-  tests.all(test => snapshot.find(test) == drawn("F"))
-}
-
-fn expect_no_silent_loss(lost: [Text], reported: [Text]) {
-  for name in lost { io.rename("db/{name}", "./{name}") }
-  expect has_tests(reported) catch layout.MissingBatches(_) { true }
-  for name in lost { io.rename("./{name}", "db/{name}") }
-}
-
-// Each batch has a test of its own. Returns those that were reported as added.
-fn take_steps(steps: Steps) -> List<Text> {
-  add("db", [entry("first", "F")])
-  var reported: List<Text> = ["first"]
+// Each batch has an entry for a test of its own. Returns those that were reported as added.
+fn take_steps(steps: Steps) -> List<Entry> {
+  var reported: List<Entry> = [entry("first", "F")]
+  add("db", reported)
   for at, (write, fault) in steps {
     match write {
-      :add => if finishes(fault, () => add("db", [entry("{at}", "F")])) { reported.push("{at}") }
+      :add => {
+        added = entry("{at}", "F")
+        if finishes(fault, () => add("db", [added])) { reported.push(added) }
+      }
       :merge(extent) => _ = finishes(fault, () => compact("db", extent))
     }
 
-    expect has_tests(reported)
+    expect has_entries(reported)
   }
 
   reported
-}
-
-fn sealed_names() -> List<Text> {
-  io.list_names("db").filter(name => name.ends_with(".streaks"))
 }
 
 test "whatever writers did, reported results are all there unless a file is reported as lost" (
@@ -275,14 +293,7 @@ test "whatever writers did, reported results are all there unless a file is repo
     for start in 0..end { expect_no_silent_loss(names[start..end], reported) }
   }
 
-  expect has_tests(reported)
-}
-
-// A store that isn't refused has to have all of the results.
-fn refuses(expected: [Entry]) -> Bool {
-  snapshot = open("db") catch Replaced(_) { return true }
-  for one in expected { expect snapshot.find(one.test) == one.history }
-  false
+  expect has_entries(reported)
 }
 
 test "whatever writers did before or after, a replaced file never hides reported results" (
@@ -303,8 +314,9 @@ test "whatever writers did before or after, a replaced file never hides reported
   // copy in a backup, whose results are read along with the others.
   is_foreign = source % copies.size == names.size
   expected =
-    reported.map(test => entry(test, if is_foreign and test == "first" { "M" } else { "F" }))
-  is_refused = refuses(expected)
+    reported.map(one => if is_foreign and one.test == "first" { entry("first", "M") } else { one })
+  is_refused = reports_replaced_file()
+  expect is_refused or has_entries(expected)
   for write in later {
     {
       match write {
@@ -315,12 +327,13 @@ test "whatever writers did before or after, a replaced file never hides reported
       expect is_refused
     }
 
-    expect refuses(expected) == is_refused
+    expect reports_replaced_file() == is_refused
+    expect is_refused or has_entries(expected)
   }
 
   if is_refused {
     io.save(path, backup)
-    expect has_tests(reported)
+    expect has_entries(reported)
   }
 }
 
@@ -336,12 +349,12 @@ test "a merge that's stopped as it takes a lost file's name leaves nothing looki
   for test in ["a", "b"] { add("db", [entry(test, "P")]) }
   compact("db", :everything)
   io.remove("db/000001-000002.streaks")
-  seal_and_get_killed("000001-000001.streaks", [entry("a", "F")])
-  seal_and_get_killed("000002-000002.streaks", [entry("b", "F")])
-  io.sync("db")
+  (a, b) = (entry("a", "F"), entry("b", "F"))
+  plant_file("000001-000001.streaks", [a])
+  plant_file("000002-000002.streaks", [b])
 
   _ = finishes(each_fault(), () => compact("db", :everything))
-  expect has_tests(["a", "b"])
+  expect has_entries([a, b])
 }
 
 test "the sources that a stopped merge leaves are still protected" {

@@ -38,7 +38,6 @@
 ### Answers
 - A skipped build is untested. It widens the range of a failure's start, and is never a flip. If a
   test was skipped and also ran on one build, the run decides the outcome.
-- A result can't be taken back.
 - A mixed build can begin a failure or carry one on. Only a build on which the test just passed ends it.
 - If a test never passed before its failure, the start is given as "at or before" the first failure,
   unless that's build 0.

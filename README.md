@@ -1,20 +1,35 @@
 # streaks
 
-A store for test results that keeps only where outcomes change. Results can arrive late, twice or in
-any order. Each batch is sealed in a file of its own, and the files' streaks are stitched together
-as they're read or merged.
+`streaks` keeps the results of a project's tests on every numbered build, and answers questions about them:
+- What did this build break, and what was already failing or flaky?
+- On which build did this test begin to fail?
+- Which tests flip between passing and failing most often?
+- How has this test done over time, and how did every test do on this build?
 
-## Running it
-`stet release -o out/streaks` builds it. A line of input is `BUILD OUTCOME TEST`, where the outcome
-is `passed`, `failed` or `skipped`, and the test's name is the rest of the line. Here the folder db
-is the store:
+A *streak* is a run of consecutive builds on which a test had the same outcome, such as "passed on builds
+1 to 900". Most tests behave as they did last time, so the store keeps just their streaks, and stays small
+even with 50,000 tests. Results can arrive late, twice or in any order.
+
+## Getting started
+Build the program with `stet release -o out/streaks`.
+
+Each command starts with the store's folder, which is db here. `add` reads lines of the form
+`BUILD OUTCOME TEST`, where the outcome is `passed`, `failed` or `skipped`, and the test's name is the rest
+of the line:
 
     $ printf '1 passed login\n2 passed login\n6 failed login\n1 passed search\n' | out/streaks db add
     added 4 results of 2 tests
     $ out/streaks db began login
     began in builds 3-6, last seen at 6: login
+
+The answer is a range, because login wasn't tested on builds 3 to 5. A late result narrows it. This batch
+also has a rerun in which search failed on build 1. It had passed there too, so that build is now `mixed`:
+
     $ printf '3 passed login\n1 failed search\n2 passed search\n3 failed search\n' | out/streaks db add
     added 4 results of 2 tests
+    $ out/streaks db began
+    began in builds 4-6, last seen at 6: login
+    began at build 3, last seen at 3: search
     $ out/streaks db history login
     1-3 passed
     4-5 not-run
@@ -22,12 +37,22 @@ is the store:
     $ out/streaks db build 1
     passed login
     mixed search
-    $ out/streaks db began
-    began in builds 4-6, last seen at 6: login
-    began at build 3, last seen at 3: search
     $ out/streaks db flips
     2 search
     1 login
+
+Before you release build 6, ask what has broken since build 3. There's a new failure, so `triage` raises
+an alarm by exiting with 4:
+
+    $ out/streaks db triage 6 --since 3
+    new, began in builds 4-6, last seen at 6: login
+    flaky, began at build 3, last seen at 3: search
+    1 new, 0 maybe-new, 0 worse, 0 old, 1 flaky, 0 stale, 0 fixed, 1 untested
+
+## Commands
+Each `add` *seals* its batch of results, which means that it saves them in a new file that never changes.
+The files' streaks are stitched together as they're read or merged. Commands may run at the same time, and
+it's always safe to add the same results again.
 
 | `streaks STORE …` | What it does |
 |-|-|
@@ -41,58 +66,12 @@ is the store:
 | `check` | Reads every file for damage, and prints the store's size. |
 
 The exit code is 1 for bad input or an unknown test or store, 2 for a bad command line, 3 for a
-damaged store or a failing disk, and 4 for an alarm from `triage`. Commands may run at the same time,
-and it's always safe to add the same results again. An input that's missing, forbidden or a folder gives
-1. An I/O error in reading one gives 3, and so does a standard input that's closed or only open for
-writing. Either way, nothing is stored.
-
-Number your builds without gaps. An unused number counts as an untested build, so it widens a
-failure's range and splits every test's streak. With only even numbers, 200 builds of 50,000 passing
-tests take 40 MB, where consecutive ones take under 1 MB.
-
-The spaces and tabs after the outcome only separate it from the name, so a name can't begin with either.
-Everything from there to the line's LF or CR LF is the name, including any spaces at its end.
-
-A name is printed in double quotes if it begins with one, begins or ends with a space, or has a
-character that could control a terminal. Inside the quotes, such a character is written as in
-`"a\u{1b}b"`, a double quote as `\"` and a backslash as `\\`. Spaces stay as they are, as in
-`"rejects "`. A TEST that's exactly how a name is printed means that name, and any other is taken as it
-stands. Put `--` before one that looks like an option, such as `--help`. Lines of input are never
-unquoted.
-
-With 50,000 tests and 1,100 builds, of which one test in a hundred was flaky, the merged store took
-770 KB. Adding a build took about 50 ms, a query about one test 2 ms, and one about all tests 30 ms.
-One batch of 50 million results took 6 s and 21 MB in order, or 15 s and 620 MB with its builds
-shuffled. `triage` takes about as long as `began` and `flips` together, even with the largest window.
-
-## Leaving a prefix off names
-`build`, `began`, `flips`, `triage` and `history` take `--trim PREFIX`, which leaves PREFIX off the
-front of the names in an answer:
-
-    $ out/streaks paths began --trim tests/unit/
-    began at build 2, last seen at 3: smoke/boot
-    began at build 3, last seen at 3: auth.py::login
-    began at build 2, last seen at 3: tests/web/pay.py::card
-
-- It isn't a filter, and order and ties still go by the full names.
-- PREFIX is plain text, taken as it stands. It comes off once, and what's left is quoted if need be.
-- A name is printed whole if nothing would be left of it, or if it would pass for another stored
-  test, even one that isn't in the answer. So if both `t/a` and `a` are stored, `--trim t/` changes
-  neither.
-- `history TEST` and `began TEST` accept TEST with PREFIX or without. If it could mean two tests, it
-  means the one that's printed that way with the same `--trim`.
-
-A query takes about as long with it as without. Listing every test can take twice as long if most
-names are stored both with PREFIX and without.
+damaged store or a failing disk, and 4 for an alarm from `triage`. An input that's missing, forbidden or a
+folder gives 1. An I/O error in reading one gives 3, and so does a standard input that's closed or only
+open for writing. Either way, nothing is stored.
 
 ## Triaging a build
 `triage BUILD` says whether anything has broken since BASE, which is the number before BUILD by default.
-
-    $ out/streaks db triage 6 --since 3
-    new, began in builds 4-6, last seen at 6: login
-    flaky, began at build 3, last seen at 3: search
-    1 new, 0 maybe-new, 0 worse, 0 old, 1 flaky, 0 stale, 0 fixed, 1 untested
-
 Results after BUILD are ignored. A build's window is the N build numbers that end with it, 50 by
 default. Each test that `began --at BUILD` lists goes in the first group that fits its failure:
 
@@ -118,7 +97,59 @@ job. It doesn't change the exit code. A late failure is judged by the results th
 it can be `old` on the next build, though nobody saw an alarm. So triage the build again once its
 results are in, or give `--since` the last build that was triaged with all of its results.
 
-## The files
+## Tests' names
+The spaces and tabs after the outcome only separate it from the name, so a name can't begin with either.
+Everything from there to the line's LF or CR LF is the name, including any spaces at its end.
+
+A name is printed in double quotes if it begins with one, begins or ends with a space, or has a
+character that could control a terminal. Inside the quotes, such a character is written as in
+`"a\u{1b}b"`, a double quote as `\"` and a backslash as `\\`. Spaces stay as they are, as in
+`"rejects "`. A TEST that's exactly how a name is printed means that name, and any other is taken as it
+stands. Put `--` before one that looks like an option, such as `--help`. Lines of input are never
+unquoted.
+
+### Leaving a prefix off names
+`build`, `began`, `flips`, `triage` and `history` take `--trim PREFIX`, which leaves PREFIX off the
+front of the names in an answer:
+
+    $ printf '1 passed smoke/boot\n1 failed tests/unit/login\n1 passed tests/web/pay\n' | out/streaks paths add
+    added 3 results of 3 tests
+    $ out/streaks paths build 1 --trim tests/unit/
+    passed smoke/boot
+    failed login
+    passed tests/web/pay
+
+- It isn't a filter, and order and ties still go by the full names.
+- PREFIX is plain text, taken as it stands. It comes off once, and what's left is quoted if need be.
+- A name is printed whole if nothing would be left of it, or if it would pass for another stored
+  test, even one that isn't in the answer. So if both `t/a` and `a` are stored, `--trim t/` changes
+  neither.
+- `history TEST` and `began TEST` accept TEST with PREFIX or without. If it could mean two tests, it
+  means the one that's printed that way with the same `--trim`.
+
+## Limits
+- Number your builds without gaps. An unused number counts as an untested build, so it widens a
+  failure's range and splits every test's streak. With only even numbers, 200 builds of 50,000 passing
+  tests take 40 MB, where consecutive ones take under 1 MB.
+- Give `add` each job's file, since `cat` can join a line that was cut short to the next job's first line.
+  An input mustn't change while it's read.
+- `add` doesn't look for damage in the store, so run `check` to find it.
+- A test that always passes on some rerun stays flaky, and raises no alarm.
+- A result can't be taken back. A pass on a mistyped, far later build hides that test's failures from
+  `began`, unless `--at` is given.
+- New and merged files take their mode from the umask.
+- A sealed file can't be a link that leads out of the store's folder.
+
+## Size and speed
+With 50,000 tests and 1,100 builds, of which one test in a hundred was flaky, the merged store took
+770 KB. Adding a build took about 50 ms, a query about one test 2 ms, and one about all tests 30 ms.
+One batch of 50 million results took 6 s and 21 MB in order, or 15 s and 620 MB with its builds
+shuffled. `triage` takes about as long as `began` and `flips` together, even with the largest window.
+
+A query takes about as long with `--trim` as without. Listing every test can take twice as long if most
+names are stored both with PREFIX and without.
+
+## The files, and recovering from damage
 A sealed file never changes, and is named for the batches that it holds, as 000001-000009.streaks
 is. Beside them is a marker, newest-batch, which records the newest batch's number and each file's
 fingerprint. src/sealed.stet, src/block.stet and src/marker.stet give the formats. A whole store can
@@ -172,14 +203,23 @@ If newest-batch is damaged, delete it, and run `merge` to make another.
   accident in four billion, and any deliberate forgery.
 
 ## What's proved
+In short, it's proved that:
+- streaks give each build just the outcome that was reported, in whatever order the results arrive or are
+  merged;
+- a sealed file reads back as it was encoded, and is only removed once a merge of it has been saved;
+- the range in which a failure began, the count of flips and the groups of `triage` follow their rules;
+- no two names are spelled alike, and no printed name can control a terminal.
+
+The proofs are about the parts of the program. Joining those parts into a command is only tested: that
+`add` and `merge` save every result, and that a query gets the right options, uses all the files that it
+opened, goes through every test and prints what it found. Surviving a kill, a power cut or a failing disk
+is only tested too.
+
 The proofs cover every input, but don't say that a command finishes. It could still hang, run out of
 memory, or stop at one of the program's checks on itself.
 
-They're about the parts of the program, and joining those parts into a query is only tested: that it
-gets the right options, uses all the files that it opened, goes through every test and prints what it found.
-
-Below, a *history* is one test's streaks, an *entry* is a name with its history, and a *scan* is a pass
-through all the stored tests.
+In the full list below, a *history* is one test's streaks, an *entry* is a name with its history, and a
+*scan* is a pass through all the stored tests.
 
 **Outcomes**
 - Each line's result goes to the test that it names, and to no other. A batch has each of its tests
@@ -271,23 +311,23 @@ The queries look names up in the files, and not in such a set. So these rules ar
 queries themselves, as is the rule that `--trim` changes nothing else in an answer.
 
 ## What's checked as it runs
-- The checksum of each index and block that's read, and the order of a block's names and streaks.
-  CRC-32C finds accidents. It misses about one random change in four billion, and any deliberate one.
-- Each file's fingerprint, as a query or a merge opens it.
-- That entries come in the order of their names as they're sealed. If not, the command stops before
+- Each index and block that's read is compared with its checksum, and a block's names and streaks have
+  to be in order. CRC-32C finds accidents. It misses about one random change in four billion, and any
+  deliberate one.
+- Each file's fingerprint is checked as a query or a merge opens it.
+- Entries have to come in the order of their names as they're sealed. If not, the command stops before
   the file appears.
 
 ## What's only tested
-- The command line, reading input, passing each query its options, and the printed answers. The whole
-  program is compared with a model that keeps every result in a list. That asks every query with and
-  without its options, on files of several blocks, builds up to the largest, and merges that `add`
+- The command line, reading input, passing each query its options, and the printed answers are tested by
+  comparing the whole program with a model that keeps every result in a list. That asks every query with
+  and without its options, on files of several blocks, builds up to the largest, and merges that `add`
   sets off.
-- That adds and merges survive a kill, a power cut, a failing disk and each other, in simulation, and
-  that a merge clears away what a killed one left.
-- That none of those faults makes a sound store look damaged, or lets a later loss of files hide
-  results that were reported. The same goes for a file that's replaced.
-- That `merge` reports the damage that `check` does.
-- That damage is reported: each flipped bit and each cut of a small file and of the marker, and some
-  in large blocks.
-- That the bytes on disk stay those of today's format, by examples that were worked by hand.
-- 50,000 tests on 200 builds, from several jobs at once, in test/scale.sh.
+- In simulation, adds and merges survive a kill, a power cut, a failing disk and each other, and a merge
+  clears away what a killed one left.
+- In simulation, none of those faults makes a sound store look damaged, or lets a later loss or
+  replacement of files hide results that were reported.
+- Tests expect damage to be reported for each flipped bit and each cut of a small file and of the
+  marker, and for some in large blocks. They expect `merge` to report the damage that `check` does.
+- The bytes on disk are compared with examples of today's format that were worked by hand.
+- test/scale.sh runs 50,000 tests on 200 builds, from several jobs at once.

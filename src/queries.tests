@@ -1,7 +1,7 @@
 // What the queries answer, through the real main.
-import server/scenarios { run_command }
+import server/scenarios { run_command, write_file }
 import ./samples { results_of }
-import ./tool { complaint, expect_triage, late, printed, with_tool }
+import ./tool { complaint, expect_lines, expect_triage, late, printed, with_tool }
 
 fn add_builds_to_triage() {
   results = results_of([
@@ -216,6 +216,31 @@ test "a merge changes the files, and not the streaks" with scenarios {
     expect printed("db merge") == ""
     expect printed("db check") == "3 tests, 10 streaks, 1 file, 59 bytes\n"
     expect printed("db history a") == "1-3 passed\n4 not-run\n5 mixed\n6 failed\n"
+  })
+}
+
+test "after a merge, the answers have every batch that was accepted, and none that was refused"
+    with scenarios {
+  with_tool(() => {
+    write_file("first", results_of([("a", ".PP..FF.P"), ("b", ".PF.P")]))
+    write_file("second", "3 skipped a\r\n\r\n5 passed a\r\n6 failed b\r\n")
+    expect printed("db add first second") == "added 11 results of 2 tests\n"
+    expect printed("db add", "4 skipped b\n2 passed a\n") == "added 2 results of 2 tests\n"
+
+    write_file("good", "4 passed a\n")
+    write_file("bad", "7 passed a\n7 broke b\n")
+    expect run_command("db add good bad")
+      == complaint(1, "bad, line 2: the outcome has to be passed, failed or skipped")
+
+    expect printed("db merge") == ""
+    expect printed("db history a")
+      == "1-2 passed\n3 skipped\n4 not-run\n5 mixed\n6 failed\n7 not-run\n8 passed\n"
+    expect_lines("began --at 7", [
+      "began in builds 3-5, last seen at 6: a",
+      "began in builds 5-6, last seen at 6: b",
+    ])
+    expect printed("db flips --from 2 --to 6") == "2 b\n1 a\n"
+    expect printed("db check") == "2 tests, 15 streaks, 1 file, 65 bytes\n"
   })
 }
 

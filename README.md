@@ -65,6 +65,10 @@ it's always safe to add the same results again.
 | `merge` | Merges all the sealed files into one. It reports any damage as `check` does, even if there's only one file. |
 | `check` | Reads every file for damage, and prints the store's size. |
 
+A *flip* is a change from passing to failing, or back. The order of a mixed build's runs isn't known, so
+`flips` counts the fewest that could explain the results. Passed, mixed, failed is one flip, and passed,
+mixed, passed is two.
+
 The exit code is 1 for bad input or an unknown test or store, 2 for a bad command line, 3 for a
 damaged store or a failing disk, and 4 for an alarm from `triage`. An input that's missing, forbidden or a
 folder gives 1. An I/O error in reading one gives 3, and so does a standard input that's closed or only
@@ -206,9 +210,10 @@ If newest-batch is damaged, delete it, and run `merge` to make another.
 In short, it's proved that:
 - streaks give each build just the outcome that was reported, in whatever order the results arrive or are
   merged;
-- a sealed file reads back as it was encoded, and is only removed once a merge of it has been saved;
+- an intact sealed file reads back as it was encoded, and no sealed file is removed until a merge that
+  opened it has been saved;
 - the range in which a failure began, the count of flips and the groups of `triage` follow their rules;
-- no two names are spelled alike, and no printed name can control a terminal.
+- quoting gives no two names the same spelling, and leaves no character that could control a terminal.
 
 The proofs are about the parts of the program. Joining those parts into a command is only tested: that
 `add` and `merge` save every result, and that a query gets the right options, uses all the files that it

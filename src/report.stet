@@ -40,18 +40,15 @@ pub fn flips_line(name: Str, flips: u64) -> Text { "{flips} {names.printed(name)
 
 // The rows that get a line, in order: each group in turn, and then the fixed tests.
 pub fn listed_rows(triage: Triage, lists_stale: Bool) -> List<read Row> {
-  var listed = List<read Row>()
-  for group in Group.all.filter(group => group != :stale or lists_stale) {
-    for row in triage.rows {
-      if row.is_in(group) { listed.push(row) }
+  var groups = List.filled(Group.all.size, List<read Row>()), fixed = List<read Row>()
+  for row in triage.rows {
+    match row.finding {
+      :failing(group, _) => if group != :stale or lists_stale { groups[Int(group)].push(row) }
+      :fixed(_) => fixed.push(row)
     }
   }
 
-  for row in triage.rows {
-    if row.is_fixed() { listed.push(row) }
-  }
-
-  listed
+  groups.join([]) + fixed
 }
 
 pub fn finding_line(name: Str, finding: Finding) -> Text {
@@ -67,8 +64,15 @@ fn fix_line(name: Str, fix: Fix) -> Text {
 }
 
 pub fn counts_line(triage: Triage) -> Text {
-  groups = Group.all.map(group => "{triage.rows.count(row => row.is_in(group))} {group.word}")
-  fixed = triage.rows.count(row => row.is_fixed())
+  var counts = List.filled(Group.all.size, 0), fixed = 0
+  for row in triage.rows {
+    match row.finding {
+      :failing(group, _) => counts[Int(group)] += 1
+      :fixed(_) => fixed += 1
+    }
+  }
+
+  groups = Group.all.map(group => "{counts[Int(group)]} {group.word}")
   "{groups.join(", ")}, {fixed} fixed, {triage.untested} untested\n"
 }
 

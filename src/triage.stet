@@ -28,12 +28,6 @@ pub type Finding = failing(Group, Failure) | fixed(Fix)
 
 pub data Row { test: Text, finding: Finding }
 
-pub fn Row.is_in(self, group: Group) -> Bool {
-  @finding is :failing(its_group, _) and its_group == group
-}
-
-pub fn Row.is_fixed(self) -> Bool { @finding is :fixed(_) }
-
 // The answer for the tests that have been added, in their order.
 pub type Triage {
   question: Question,
